@@ -1,0 +1,2 @@
+# fractal
+A Stet package that builds fractals from sets of shrinking maps.
