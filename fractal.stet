@@ -3,7 +3,11 @@
 pub module
 
 import ./geometry
+import ./triangle
 
 pub type Point = geometry.Point
 pub type Circle = geometry.Circle
 pub type Affine = geometry.Affine
+
+pub type Triangle = triangle.Triangle
+pub type FitProblem = triangle.FitProblem

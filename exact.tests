@@ -1,0 +1,16 @@
+test "every float is held exactly" (x: F64) {
+  if x.is_finite() { expect Exact(x).ratio(Exact(1.0)) == x }
+}
+
+test "a result that's rounded once is what floats give" (a: F64, b: F64) {
+  if not a.is_finite() or not b.is_finite() { return }
+  finite = [a + b, a - b, a * b, a / b].map(x => if x.is_finite() { some(x) } else { none })
+  expect Exact(a).plus(Exact(b)).ratio(Exact(1.0)) == finite[0]
+  expect Exact(a).minus(Exact(b)).ratio(Exact(1.0)) == finite[1]
+  expect Exact(a).times(Exact(b)).ratio(Exact(1.0)) == finite[2]
+  expect Exact(a).ratio(Exact(b)) == finite[3]
+}
+
+test "a huge term doesn't swallow a tiny one" {
+  expect Exact(1e300).plus(Exact(5e-324)).minus(Exact(1e300)).ratio(Exact(1.0)) == 5e-324
+}
