@@ -2,7 +2,7 @@
 // the sums and products of such numbers.
 
 import big { Integer }
-import ./geometry { Point }
+import ./geometry { Affine, Point }
 
 // Stands for mantissa * 2^exponent.
 pub type Exact { mantissa: Integer, exponent: Int }
@@ -53,4 +53,23 @@ pub fn ExactPoint.new(point: Point) -> ExactPoint {
 
 pub fn ExactPoint.minus(self, other: ExactPoint) -> ExactPoint {
   ExactPoint { x: @x.minus(other.x), y: @y.minus(other.y) }
+}
+
+pub data ExactAffine { xx: Exact, xy: Exact, yx: Exact, yy: Exact, offset: ExactPoint }
+
+pub fn ExactAffine.new(map: Affine) -> ExactAffine {
+  ExactAffine {
+    xx: Exact(map.xx),
+    xy: Exact(map.xy),
+    yx: Exact(map.yx),
+    yy: Exact(map.yy),
+    offset: ExactPoint(Point(map.dx, map.dy)),
+  }
+}
+
+pub fn ExactAffine.apply(self, point: ExactPoint) -> ExactPoint {
+  ExactPoint {
+    x: @xx.times(point.x).plus(@xy.times(point.y)).plus(@offset.x),
+    y: @yx.times(point.x).plus(@yy.times(point.y)).plus(@offset.y),
+  }
 }

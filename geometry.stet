@@ -4,6 +4,9 @@
 // relies on it has half as many.
 pub const rounding = 16.0 * F64.epsilon()
 
+// Bounds the absolute error of a length whose square is too small for a float.
+pub const underflow = 1e-150
+
 // Turns the computed value of a short formula, which isn't negative, into an upper bound.
 pub fn rounded_up(x: F64) -> F64 { x * (1.0 + rounding) }
 
@@ -67,9 +70,6 @@ pub fn Affine.is_finite(self) -> Bool {
     and @dx.is_finite()
     and @dy.is_finite()
 }
-
-// Bounds the error in `stretch` from squares that are too small for a float.
-const underflow = 1e-150
 
 // Returns the most that the map lengthens any line, which is its larger singular value. Rounding
 // never makes the answer too small, so a map shrinks in every direction if this is below 1.

@@ -1,0 +1,35 @@
+import ./model { Drawing, fern_maps }
+
+fn expect_enclosed(maps: [Affine]) {
+  circle = enclosing_circle(maps) else panic("no circle")
+  for map in maps {
+    expect model.holds(circle, model.product(model.matrix(map), model.onto(circle)))
+  }
+}
+
+test "each map takes the circle into itself, in exact arithmetic" (drawing: Drawing) {
+  expect_enclosed(drawing.map(drawn => drawn.map()))
+}
+
+test "that holds at any size and distance, and for a map that barely shrinks" {
+  size = each(0.0, 1e-320, 1e-100, 1.0, 1e200)
+  corner = Point(1, -1) * each(0.0, 1e15, 1e250)
+  expect_enclosed([
+    Affine.scaling(0.3, toward: corner),
+    Affine.scaling(each(0.7, 1.0 - 1e-14), toward: corner + Point(size, size)),
+  ])
+}
+
+test "the circle is close to the smallest" {
+  corners = [Point(0, 0), Point(8, 0), Point(0, 6)]
+  gasket = enclosing_circle(corners.map(corner => Affine.scaling(0.5, toward: corner)))
+  expect gasket is some(circle) and 5.0 <= circle.radius < 5.000001
+
+  // The fern is 10.3 from its root to its tip.
+  expect enclosing_circle(fern_maps) is some(fern) and 5.15 < fern.radius < 5.5
+}
+
+test "a shape that's too large for floats has no circle" {
+  expect enclosing_circle([Affine { xx: 0.9, dx: 1e308 }]) is none
+  expect enclosing_circle([Affine {}, Affine { xx: 0.999, dx: 1e308 }]) is none
+}

@@ -1,0 +1,106 @@
+// Plain geometry on exact fractions, for the tests to judge the package by. It shares no arithmetic
+// with the package.
+
+import arrays
+import big { Integer }
+import ./geometry { Affine, Circle, Point }
+
+// Stands for top / 2^places.
+pub data Fraction { top: Integer, places: Int }
+
+pub fn fraction(x: F64) -> Fraction {
+  var scaled = x, places = 0
+  while scaled != scaled.floor() {
+    scaled *= 2.0
+    places += 1
+  }
+
+  Fraction { top: Integer.from_float(scaled) else panic("{x} isn't finite"), places }
+}
+
+pub fn add(a: Fraction, b: Fraction) -> Fraction {
+  places = max(a.places, b.places)
+  Fraction { top: a.top.shl(places - a.places).add(b.top.shl(places - b.places)), places }
+}
+
+pub fn sub(a: Fraction, b: Fraction) -> Fraction { add(a, Fraction { ..b, top: b.top.neg() }) }
+
+pub fn mul(a: Fraction, b: Fraction) -> Fraction {
+  Fraction { top: a.top.mul(b.top), places: a.places + b.places }
+}
+
+pub fn is_less(a: Fraction, b: Fraction) -> Bool { sub(a, b).top.negative }
+
+fn dot(a: Fraction, b: Fraction, c: Fraction, d: Fraction) -> Fraction { add(mul(a, b), mul(c, d)) }
+
+// The rows are (xx, xy, dx) and (yx, yy, dy).
+pub data Matrix { rows: List<List<Fraction>> }
+
+pub fn matrix(map: Affine) -> Matrix {
+  x_row = [map.xx, map.xy, map.dx].map(fraction)
+  y_row = [map.yx, map.yy, map.dy].map(fraction)
+  Matrix { rows: [x_row, y_row] }
+}
+
+pub fn product(outer: Matrix, inner: Matrix) -> Matrix {
+  rows = outer.rows.map(row => List.filled_by(3, column => {
+    linear = dot(row[0], inner.rows[0][column], row[1], inner.rows[1][column])
+    if column == 2 { add(linear, row[2]) } else { linear }
+  }))
+
+  Matrix { rows }
+}
+
+// Returns the map that takes the unit circle to `circle`.
+pub fn onto(circle: Circle) -> Matrix {
+  matrix(Affine { xx: circle.radius, yy: circle.radius, dx: circle.center.x, dy: circle.center.y })
+}
+
+// Whether the map stretches every direction by less than the square root of `square`. That's so
+// when square * I - M * transpose(M) is positive definite.
+pub fn stretches_less(map: Matrix, square: Fraction) -> Bool {
+  x = map.rows[0]
+  y = map.rows[1]
+  first = sub(square, dot(x[0], x[0], x[1], x[1]))
+  second = sub(square, dot(y[0], y[0], y[1], y[1]))
+  across = dot(x[0], y[0], x[1], y[1])
+  is_less(fraction(0.0), first) and is_less(mul(across, across), mul(first, second))
+}
+
+// Whether `circle` holds the circle around the ellipse that the map makes of the unit circle.
+pub fn holds(circle: Circle, map: Matrix) -> Bool {
+  x = sub(map.rows[0][2], fraction(circle.center.x))
+  y = sub(map.rows[1][2], fraction(circle.center.y))
+  room = sub(fraction(circle.radius), root_above(dot(x, x, y, y)))
+  is_less(fraction(0.0), room) and stretches_less(map, mul(room, room))
+}
+
+// Returns a number that's just above the square root.
+fn root_above(square: Fraction) -> Fraction {
+  places = square.places + 600
+  root = square.top.magnitude.shl(2 * places - square.places).sqrt()
+  Fraction { top: root.to_integer().add_int(1), places }
+}
+
+pub data Drawn { xx: i8, xy: i8, yx: i8, yy: i8, dx: i8, dy: i8 }
+
+// Turns generated numbers into a map that stretches by at most 0.6.
+pub fn Drawn.map(self) -> Affine {
+  [xx, xy, yx, yy] = arrays.map([@xx, @xy, @yx, @yy], n => F64(Int(n) * 37 % 128) / 427.0)
+  Affine { xx, xy, yx, yy, dx: F64(@dx) / 10.0, dy: F64(@dy) / 10.0 }
+}
+
+pub type Drawing = List<Drawn> where 1 <= it.size <= 4
+
+pub const fern_maps: List<Affine> = [
+  Affine { yy: 0.16 },
+  Affine { xx: 0.85, xy: 0.04, yx: -0.04, yy: 0.85, dy: 1.6 },
+  Affine { xx: 0.2, xy: -0.26, yx: 0.23, yy: 0.22, dy: 1.6 },
+  Affine { xx: -0.15, xy: 0.28, yx: 0.26, yy: 0.24, dy: 0.44 },
+]
+
+test "the model tells a circle that's just large enough from one that isn't" {
+  ellipse = matrix(Affine { xx: 2.0, yy: 1.0, dx: 3.0, dy: 4.0 })
+  expect holds(Circle { center: Point(0, 0), radius: 7.000000000000001 }, ellipse)
+  expect not holds(Circle { center: Point(0, 0), radius: 6.999999999999999 }, ellipse)
+}
