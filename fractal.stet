@@ -3,6 +3,7 @@
 pub module
 
 import ./geometry
+import ./shape
 import ./triangle
 
 pub type Point = geometry.Point
@@ -11,3 +12,7 @@ pub type Affine = geometry.Affine
 
 pub type Triangle = triangle.Triangle
 pub type FitProblem = triangle.FitProblem
+
+pub type Part = shape.Part
+pub type Shape = shape.Shape
+pub type ShapeProblem = shape.ShapeProblem

@@ -1,0 +1,119 @@
+// A shape, as the checked list of the smaller copies that it's made of.
+
+import ./bounds
+import ./geometry { Affine, Circle }
+
+// One of the smaller copies.
+pub data Part {
+  name: Text,
+  // Takes the whole shape to this copy.
+  map: Affine,
+  // The parts that this one holds copies of, which are those that may come next in an ancestry. By
+  // default that's all of them.
+  followed_by: List<Text>? = none,
+}
+
+// A case that holds one name holds that of the part at fault.
+pub type ShapeProblem =
+  | no_parts
+  | not_finite(Text)
+  | does_not_shrink(Text)
+  | repeated_name(Text)
+  | unknown_follower(name: Text, follower: Text)
+  | dead_end(Text)
+  | too_large
+
+ShapeProblem is Shown {
+  fn text(self) -> Text {
+    match self {
+      :no_parts => "a shape needs at least one part"
+      :not_finite(name) => "the map of {name} has a number that isn't finite"
+      :does_not_shrink(name) => "the map of {name} doesn't shrink in every direction"
+      :repeated_name(name) => "more than one part is named {name}"
+      :unknown_follower(name, follower) => "{name} is followed by {follower}, which isn't a part"
+      :dead_end(name) => "nothing may follow {name}, so it would be empty"
+      :too_large => "the shape is too large for floats"
+    }
+  }
+}
+
+// The positions of the parts that may come next, in order. Parts that allow the same ones share a
+// menu, so a shape without restrictions has only one.
+internal data Menu { parts: List<Int> }
+
+// The position of the menu that has every part. An ancestry starts there.
+internal const whole_menu = 0
+
+pub type Shape {
+  pub readonly parts: List<Part>,
+  // Encloses the whole shape.
+  pub readonly bounds: Circle,
+  menus: List<Menu>,
+  // For each part, the position of the menu of those that may follow it.
+  menu_after: List<Int>,
+}
+  claim every part in @parts { part.map.stretch() < 1.0 }
+
+pub fn Shape.new(take parts: List<Part>) -> Shape fails ShapeProblem {
+  spec given = old parts
+
+  claim if succeeds { identical(result.parts, given) }
+  claim if given.all(part => part.map.is_finite()) {
+    (fails :does_not_shrink(_)) == given.any(part => not (part.map.stretch() < 1.0))
+  }
+
+  claim if fails :does_not_shrink(name) {
+    given.any(part => part.name == name and not (part.map.stretch() < 1.0))
+  }
+
+  if parts.is_empty() { fail :no_parts }
+  if parts.first_where(part => not part.map.is_finite()) is some(part) {
+    fail :not_finite(part.name)
+  }
+
+  if parts.first_where(part => not (part.map.stretch() < 1.0)) is some(part) {
+    fail :does_not_shrink(part.name)
+  }
+
+  (menus, menu_after) = build_menus(parts, index_by_name(parts))
+  circle = bounds.enclosing_circle(parts.map(part => part.map)) else fail :too_large
+  Shape { parts, bounds: circle, menus, menu_after }
+}
+
+fn index_by_name(parts: [Part]) -> Map<Text, Int> {
+  var positions = Map<Text, Int>()
+  for i, part in parts {
+    if positions.has(part.name) { fail ShapeProblem.repeated_name(part.name) }
+    positions[part.name] = i
+  }
+
+  positions
+}
+
+// Returns the distinct menus, and the position of each part's.
+fn build_menus(parts: [Part], positions: Map<Text, Int>) -> (List<Menu>, List<Int>) {
+  var known = Map.of_pairs([(List.filled_by(parts.size, i => i), whole_menu)])
+  var menu_after = List<Int>()
+  for part in parts {
+    menu_after.push(match part.followed_by {
+      none => whole_menu
+      some(names) => known.get_or_insert(followers(part.name, names, positions), known.size)
+    })
+  }
+
+  (known.keys().map(allowed => Menu { parts: allowed }), menu_after)
+}
+
+fn followers(name: Str, names: [Text], positions: Map<Text, Int>) -> List<Int> {
+  // Such a part has no points, so accepting it would drop it from every picture without a word.
+  if names.is_empty() { fail ShapeProblem.dead_end(name) }
+
+  var found = List<Int>()
+  for follower in names {
+    found.push(positions.get(follower) else fail ShapeProblem.unknown_follower(name, follower))
+  }
+
+  found.sort()
+  found.dedup()
+  found
+}

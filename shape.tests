@@ -1,0 +1,66 @@
+import ./geometry { Point }
+import ./model { Drawn }
+
+fn half(name: Str, followed_by: List<Text>? = none) -> Part {
+  Part { name, map: Affine.scaling(0.5), followed_by }
+}
+
+test "a map that fails to shrink in some direction is refused by name" {
+  map = each(
+    Affine.scaling(1.0),
+    Affine.scaling(-1.0).turned(37),
+    Affine.scaling(1e308),
+    Affine { xx: 1.0, yy: 0.001 },
+    // These shrink both axes and all areas, but lengthen a diagonal.
+    Affine { xx: 0.8, xy: 0.8 },
+    Affine { xx: 0.9, xy: 0.4, yy: 0.9 },
+    // This one is the zero map if it's applied twice.
+    Affine { xy: 1.0 },
+  )
+  expect Shape([half("fine"), Part { name: "wide", map }]) fails :does_not_shrink("wide")
+}
+
+test "a map may be flat, mirrored or barely shrinking" {
+  map = each(
+    Affine {},
+    Affine { yy: 0.5 },
+    Affine { xy: 0.9, yx: 0.9 },
+    Affine.scaling(1.0 - 1e-14),
+  )
+  expect Shape([half("fine"), Part { name: "odd", map }]) succeeds
+}
+
+test "at the edge of shrinking, the verdict agrees with exact arithmetic" (
+  drawn: Drawn,
+  nudge: i8,
+) {
+  given = Affine { ..drawn.map(), xx: drawn.map().xx + 0.001 }
+  map = Affine.scaling((1.0 + F64(nudge) * F64.epsilon()) / given.stretch()).after(given)
+  if model.stretches_less(model.matrix(map), model.fraction(1.0 - 2e-14)) {
+    expect Shape([Part { name: "a", map }]) succeeds
+  } else if not model.stretches_less(model.matrix(map), model.fraction(1.0)) {
+    expect Shape([Part { name: "a", map }]) fails :does_not_shrink("a")
+  }
+}
+
+test "other mistakes are refused" {
+  expect Shape([]) fails :no_parts
+  expect Shape([half("a"), half("a")]) fails :repeated_name("a")
+  expect Shape([half("a", ["a", "b"])]) fails :unknown_follower("a", "b")
+  expect Shape([half("a"), half("b", [])]) fails :dead_end("b")
+  expect Shape([Part { name: "a", map: Affine { xx: 0.9, dx: 1e308 } }]) fails :too_large
+
+  map = each(Affine { xx: F64.nan() }, Affine { dy: F64.infinity() })
+  expect Shape([Part { name: "a", map }]) fails :not_finite("a")
+}
+
+test "a refusal's message has the name" {
+  expect "{ShapeProblem.does_not_shrink("stem")}"
+    == "the map of stem doesn't shrink in every direction"
+}
+
+test "parts that allow the same followers share a menu" {
+  shape = Shape([half("a", ["c", "a", "c"]), half("b"), half("c", ["a", "c"])])
+  expect shape.menus.map(menu => menu.parts) == [[0, 1, 2], [0, 2]]
+  expect shape.menu_after == [1, 0, 1]
+}
