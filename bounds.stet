@@ -27,8 +27,7 @@ pub fn enclosing_circle(maps: [Affine]) -> Circle? {
 // Returns how far the map moves a point, in multiples of `unit`, or none if that isn't finite. It's
 // only rounded once, since the subtraction cancels most digits of a shape far from the origin.
 pub fn displacement(map: Affine, point: Point, unit: F64) -> Point? {
-  moved = ExactAffine(map).apply(ExactPoint(point)).minus(ExactPoint(point))
-  Point(try moved.x.ratio(Exact(unit)), try moved.y.ratio(Exact(unit)))
+  ExactAffine(map).apply(ExactPoint(point)).minus(ExactPoint(point)).ratio(Exact(unit))
 }
 
 // Returns a center that needs close to the smallest radius. The radius that's needed is a convex

@@ -36,6 +36,11 @@ pub fn Exact.times(self, other: Exact) -> Exact {
   Exact { mantissa: @mantissa.mul(other.mantissa), exponent: @exponent + other.exponent }
 }
 
+// Returns this number times 2^power.
+pub fn Exact.shifted(self, power: Int) -> Exact {
+  Exact { mantissa: @mantissa, exponent: @exponent + power }
+}
+
 // Returns the float that's nearest to the quotient, or none if that isn't finite.
 pub fn Exact.ratio(self, divisor: Exact) -> F64? {
   exponent = min(@exponent, divisor.exponent)
@@ -51,8 +56,21 @@ pub fn ExactPoint.new(point: Point) -> ExactPoint {
   ExactPoint { x: Exact(point.x), y: Exact(point.y) }
 }
 
+pub fn ExactPoint.plus(self, other: ExactPoint) -> ExactPoint {
+  ExactPoint { x: @x.plus(other.x), y: @y.plus(other.y) }
+}
+
 pub fn ExactPoint.minus(self, other: ExactPoint) -> ExactPoint {
   ExactPoint { x: @x.minus(other.x), y: @y.minus(other.y) }
+}
+
+pub fn ExactPoint.times(self, factor: Exact) -> ExactPoint {
+  ExactPoint { x: @x.times(factor), y: @y.times(factor) }
+}
+
+// Returns the floats that are nearest to the quotients, or none if one isn't finite.
+pub fn ExactPoint.ratio(self, divisor: Exact) -> Point? {
+  Point(try @x.ratio(divisor), try @y.ratio(divisor))
 }
 
 pub data ExactAffine { xx: Exact, xy: Exact, yx: Exact, yy: Exact, offset: ExactPoint }

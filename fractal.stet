@@ -5,6 +5,7 @@ pub module
 import ./geometry
 import ./shape
 import ./triangle
+import ./view
 
 pub type Point = geometry.Point
 pub type Circle = geometry.Circle
@@ -16,3 +17,7 @@ pub type FitProblem = triangle.FitProblem
 pub type Part = shape.Part
 pub type Shape = shape.Shape
 pub type ShapeProblem = shape.ShapeProblem
+
+pub type View = view.View
+pub type Side = view.Side
+pub type ViewProblem = view.ViewProblem
