@@ -41,6 +41,25 @@ pub fn Exact.shifted(self, power: Int) -> Exact {
   Exact { mantissa: @mantissa, exponent: @exponent + power }
 }
 
+// Returns the number without its bits below 2^lowest, so it's rounded down.
+pub fn Exact.trimmed(self, lowest: Int) -> Exact {
+  if @exponent >= lowest { return self }
+  Exact { mantissa: @mantissa.shr(lowest - @exponent), exponent: lowest }
+}
+
+// Returns the least n for which the number is between -2^n and 2^n, or none if it's zero.
+pub fn Exact.top_bit(self) -> Int? {
+  if @is_zero() { none } else { @mantissa.magnitude.bit_length() + @exponent }
+}
+
+// Returns this number divided by 2^shift, to within two roundings. Unlike `ratio`, it's quick for
+// any shift.
+pub fn Exact.to_float(self, shift: Int) -> F64 {
+  short = @trimmed((@top_bit() else return 0.0) - 62)
+  mantissa = short.mantissa.to_int() else panic("62 bits fit in an Int")
+  F64(mantissa).ldexp(short.exponent - shift)
+}
+
 // Returns the float that's nearest to the quotient, or none if that isn't finite.
 pub fn Exact.ratio(self, divisor: Exact) -> F64? {
   exponent = min(@exponent, divisor.exponent)
@@ -89,5 +108,51 @@ pub fn ExactAffine.apply(self, point: ExactPoint) -> ExactPoint {
   ExactPoint {
     x: @xx.times(point.x).plus(@xy.times(point.y)).plus(@offset.x),
     y: @yx.times(point.x).plus(@yy.times(point.y)).plus(@offset.y),
+  }
+}
+
+// Returns the map that applies `first`, and then this one.
+pub fn ExactAffine.after(self, first: ExactAffine) -> ExactAffine {
+  ExactAffine {
+    xx: @xx.times(first.xx).plus(@xy.times(first.yx)),
+    xy: @xx.times(first.xy).plus(@xy.times(first.yy)),
+    yx: @yx.times(first.xx).plus(@yy.times(first.yx)),
+    yy: @yx.times(first.xy).plus(@yy.times(first.yy)),
+    offset: @apply(first.offset),
+  }
+}
+
+pub fn ExactAffine.trimmed(self, lowest: Int) -> ExactAffine {
+  ExactAffine {
+    xx: @xx.trimmed(lowest),
+    xy: @xy.trimmed(lowest),
+    yx: @yx.trimmed(lowest),
+    yy: @yy.trimmed(lowest),
+    offset: ExactPoint { x: @offset.x.trimmed(lowest), y: @offset.y.trimmed(lowest) },
+  }
+}
+
+// Returns the highest top bit of the six numbers, or none if they're all zero.
+pub fn ExactAffine.top_bit(self) -> Int? {
+  bits = [
+    @xx.top_bit(),
+    @xy.top_bit(),
+    @yx.top_bit(),
+    @yy.top_bit(),
+    @offset.x.top_bit(),
+    @offset.y.top_bit(),
+  ]
+  bits.filter_map(bit => bit).max()
+}
+
+// Returns the map with each of its numbers divided by 2^shift.
+pub fn ExactAffine.to_floats(self, shift: Int) -> Affine {
+  Affine {
+    xx: @xx.to_float(shift),
+    xy: @xy.to_float(shift),
+    yx: @yx.to_float(shift),
+    yy: @yy.to_float(shift),
+    dx: @offset.x.to_float(shift),
+    dy: @offset.y.to_float(shift),
   }
 }

@@ -14,3 +14,13 @@ test "a result that's rounded once is what floats give" (a: F64, b: F64) {
 test "a huge term doesn't swallow a tiny one" {
   expect Exact(1e300).plus(Exact(5e-324)).minus(Exact(1e300)).ratio(Exact(1.0)) == 5e-324
 }
+
+test "a shifted number converts back to the same float" (x: F64, shift: i16) {
+  if x.is_finite() { expect Exact(x).shifted(shift).to_float(shift) == x }
+}
+
+test "trimming drops only the low bits" {
+  expect Exact(5.75).trimmed(-1).to_float(0) == 5.5
+  expect Exact(-5.75).trimmed(-1).to_float(0) == -6.0
+  expect Exact(5.75).trimmed(-9).to_float(0) == 5.75
+}
