@@ -3,6 +3,7 @@
 pub module
 
 import ./geometry
+import ./search
 import ./shape
 import ./triangle
 import ./view
@@ -21,3 +22,7 @@ pub type ShapeProblem = shape.ShapeProblem
 pub type View = view.View
 pub type Side = view.Side
 pub type ViewProblem = view.ViewProblem
+
+pub type Piece = shape.Piece
+pub type SearchProblem = search.SearchProblem
+pub const default_max_steps = search.default_max_steps

@@ -104,3 +104,22 @@ test "the model tells a circle that's just large enough from one that isn't" {
   expect holds(Circle { center: Point(0, 0), radius: 7.000000000000001 }, ellipse)
   expect not holds(Circle { center: Point(0, 0), radius: 6.999999999999999 }, ellipse)
 }
+
+// Whether the circle around the ellipse that the map makes of the unit circle shares a point with
+// the rectangle from (0, 0) to (width, height).
+pub fn reaches(map: Matrix, width: Int, height: Int) -> Bool {
+  x = overshoot(map.rows[0][2], fraction(F64(width)))
+  y = overshoot(map.rows[1][2], fraction(F64(height)))
+  not stretches_less(map, dot(x, x, y, y))
+}
+
+fn overshoot(coordinate: Fraction, end: Fraction) -> Fraction {
+  zero = fraction(0.0)
+  if is_less(coordinate, zero) {
+    coordinate
+  } else if is_less(end, coordinate) {
+    sub(coordinate, end)
+  } else {
+    zero
+  }
+}

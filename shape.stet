@@ -1,7 +1,12 @@
 // A shape, as the checked list of the smaller copies that it's made of.
 
+part pieces
+
 import ./bounds
-import ./geometry { Affine, Circle }
+import ./geometry { Affine, Circle, Point }
+import ./placement
+import ./search { Lineage, Region, Search, SearchProblem, default_max_steps }
+import ./view { View }
 
 // One of the smaller copies.
 pub data Part {
@@ -48,9 +53,11 @@ pub type Shape {
   pub readonly parts: List<Part>,
   // Encloses the whole shape.
   pub readonly bounds: Circle,
-  menus: List<Menu>,
+  // Each part's map, for the coordinates in which `bounds` is the unit circle.
+  internal readonly steps: List<Affine>,
+  internal readonly menus: List<Menu>,
   // For each part, the position of the menu of those that may follow it.
-  menu_after: List<Int>,
+  internal readonly menu_after: List<Int>,
 }
   claim every part in @parts { part.map.stretch() < 1.0 }
 
@@ -77,7 +84,8 @@ pub fn Shape.new(take parts: List<Part>) -> Shape fails ShapeProblem {
 
   (menus, menu_after) = build_menus(parts, index_by_name(parts))
   circle = bounds.enclosing_circle(parts.map(part => part.map)) else fail :too_large
-  Shape { parts, bounds: circle, menus, menu_after }
+  steps = parts.map(part => placement.step(part.map, circle))
+  Shape { parts, bounds: circle, steps, menus, menu_after }
 }
 
 fn index_by_name(parts: [Part]) -> Map<Text, Int> {

@@ -1,0 +1,82 @@
+// The small pieces of a shape that a window shows.
+
+part of shape
+
+// One small copy of the shape, or of as much of it as may follow the last part in its ancestry.
+pub type Piece {
+  // Encloses the piece. It's in pixels.
+  pub readonly circle: Circle,
+  from_unit_circle: Affine,
+  lineage: Lineage,
+  source: Frozen<Source>,
+}
+
+// What a piece needs of its shape.
+type Source { names: List<Text>, bounds: Circle }
+
+// Returns the number of names in the ancestry.
+pub fn Piece.depth(self) -> Int { @lineage.depth() }
+
+// Returns the names of the parts that lead to this piece, from the outermost to the innermost.
+pub fn Piece.ancestry(self) -> List<Text> {
+  var names = List<Text>(), next = copy @lineage.link
+  while next is some(link) {
+    names.push(@source.names[link.part])
+    next = link.parent
+  }
+
+  names.reverse()
+  names
+}
+
+// Returns the pixel position of this piece's copy of a point. To draw the piece as a triangle, pass
+// it each corner of the base.
+pub fn Piece.place(self, point: Point) -> Point {
+  @from_unit_circle.apply((point - @source.bounds.center) / @source.bounds.radius)
+}
+
+// Splits the shape until each piece's radius is at most `max_radius` pixels, and returns every
+// piece whose circle touches the window. They're ordered by ancestry, and parts by their place in
+// `parts`.
+pub fn Shape.pieces(
+  self,
+  view: View,
+  max_radius: F64,
+  max_steps: Size = default_max_steps,
+) -> List<Piece> fails SearchProblem {
+  claim if succeeds {
+    every piece in result { piece.circle.radius <= max_radius }
+  }
+
+  var pieces = List<Piece>()
+  @each_piece(view, max_radius, piece => pieces.push(piece), max_steps)
+  pieces
+}
+
+// Passes on the same pieces as `pieces` returns, one at a time, without keeping them. If this
+// fails, `visit` has seen only some of them.
+pub fn Shape.each_piece<E>(
+  self,
+  view: View,
+  max_radius: F64,
+  visit: fn(take Piece) fails E,
+  max_steps: Size = default_max_steps,
+) fails SearchProblem | E {
+  if not (max_radius > 0.0) { fail SearchProblem.too_fine }
+
+  source = Frozen.of(Source { names: @parts.map(part => part.name), bounds: @bounds })
+  var search = Search(self, view, max_steps)
+  var pending = search.roots()
+  pending.reverse()
+  while pending.pop() is some(region) {
+    if region.circle.radius <= max_radius {
+      Region { placement: placed, circle, lineage } = take region
+      visit(Piece { circle, from_unit_circle: placed.map, lineage, source })
+    } else if region.placement.error > max_radius {
+      // A radius includes the error, which only grows, so splitting would never end.
+      fail SearchProblem.too_fine
+    } else {
+      search.split(region, inner => pending.push(inner))
+    }
+  }
+}

@@ -1,0 +1,102 @@
+// Splits a shape into smaller and smaller regions, and keeps only those that reach the window.
+//
+// A copy's bounding circle lies inside its parent's, so dropping a region that misses the window
+// can't lose a smaller one that touches it.
+//
+// A region that's far larger than the window has to be placed exactly, since the window sees only
+// its last digits. From there down, floats are enough, so depth only costs in proportion to itself.
+
+import ./exact { ExactAffine }
+import ./geometry { Affine, Circle, Point }
+import ./placement { Placement, lowest_bit, touches }
+import ./shape { Shape, whole_menu }
+import ./view { View }
+
+// A step is a look at one copy. A shape whose copies overlap heavily can put more of them in a
+// window than would fit in memory, so a search gives up after this many, unless it's given more.
+pub const default_max_steps = 10_000_000
+
+// Floats take over when a region's size and position are below 2^float_bits pixels.
+const float_bits = 25
+
+pub type SearchProblem = too_many_steps(Int) | too_fine
+
+SearchProblem is Shown {
+  fn text(self) -> Text {
+    match self {
+      :too_many_steps(limit) => "the search needs more than max_steps, which is {limit}"
+      :too_fine =>
+        "max_radius has to be above zero and above the rounding error, so zoom in instead"
+    }
+  }
+}
+
+// A region's part, and the chain of those that hold it. Regions share the links of their ancestors.
+pub data Link { part: Int, depth: Int, parent: Frozen<Link>? }
+
+// Which copy a region is. The whole shape has no link.
+pub data Lineage { link: Frozen<Link>?, menu: Int }
+
+pub fn Lineage.depth(self) -> Int { @link?.depth else 0 }
+
+fn Lineage.child(self, shape: Shape, part: Int) -> Lineage {
+  link = Link { part, depth: @depth() + 1, parent: @link }
+  Lineage { link: Frozen.of(link), menu: shape.menu_after[part] }
+}
+
+// A copy whose circle touches the window.
+pub data Region { placement: Placement, circle: Circle, lineage: Lineage }
+
+pub type Search { shape: read Shape, view: read View, max_steps: Size, steps: Int = 0 }
+
+pub fn Search.new(shape: Shape, view: View, max_steps: Size) -> Search {
+  Search { shape, view, max_steps }
+}
+
+// Returns the largest regions that floats can place, in the order of their ancestries.
+pub fn Search.roots(edit self) -> List<Region> fails SearchProblem {
+  onto_bounds = placement.onto(@shape.bounds)
+  var roots = List<Region>()
+  var pending: List<(ExactAffine, Lineage)> = [
+    (@view.to_pixels(), Lineage { link: none, menu: whole_menu }),
+  ]
+  while pending.pop() is some((to_pixels, lineage)) {
+    exact = to_pixels.after(onto_bounds)
+    shift = max((exact.top_bit() else 0) - float_bits, 0)
+    placed = Placement(exact, shift)
+    if not touches(placed.circle(), @corner() * F64(1).ldexp(-shift)) { continue }
+    if shift == 0 {
+      roots.push(Region { placement: placed, circle: placed.circle(), lineage })
+      continue
+    }
+
+    menu = @shape.menus[lineage.menu]
+    @spend(menu.parts.size)
+    for part in reverse menu.parts {
+      inner = to_pixels.after(ExactAffine(@shape.parts[part].map)).trimmed(lowest_bit)
+      pending.push((inner, lineage.child(@shape, part)))
+    }
+  }
+
+  roots
+}
+
+// Passes on each copy in the region that touches the window, from the last part to the first.
+pub fn Search.split(edit self, region: Region, found: fn(take Region)) fails SearchProblem {
+  menu = @shape.menus[region.lineage.menu]
+  @spend(menu.parts.size)
+  for part in reverse menu.parts {
+    placed = region.placement.inner(@shape.steps[part])
+    circle = placed.circle()
+    if touches(circle, @corner()) {
+      found(Region { placement: placed, circle, lineage: region.lineage.child(@shape, part) })
+    }
+  }
+}
+
+fn Search.corner(self) -> Point { Point(F64(@view.width), F64(@view.height)) }
+
+fn Search.spend(edit self, steps: Size) fails SearchProblem {
+  if steps > @max_steps - @steps { fail :too_many_steps(@max_steps) }
+  @steps += steps
+}

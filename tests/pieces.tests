@@ -1,0 +1,164 @@
+import fractal { Affine, Part, Piece, Point, Shape, View }
+import ../model { Matrix }
+import ./samples { Sketches, fern, gasket, sketched }
+
+const width = 64
+const height = 48
+
+// A view, and the same map from the plane to pixels for the model.
+type Window { view: View, to_pixels: Matrix }
+
+// Each zoom is about the middle.
+fn window(center: Point, span: F64, zooms: [F64] = []) -> Window {
+  scale = F64(width) / span
+  var view = View(center, span, width, height)
+  var to_pixels = model.product(
+    model.matrix(Affine { xx: scale, yy: -scale }),
+    model.matrix(Affine.scaling(1.0).moved(-center)),
+  )
+  for zoom in zooms {
+    view = view.zoomed(zoom)
+    to_pixels = model.product(model.matrix(Affine.scaling(zoom)), to_pixels)
+  }
+
+  to_middle = Affine.scaling(1.0).moved(Point(F64(width), F64(height)) / 2)
+  Window { view, to_pixels: model.product(model.matrix(to_middle), to_pixels) }
+}
+
+// Walks the shape in exact arithmetic. Each copy whose circle touches the window has to be one of
+// the pieces, or be too large and be split into some. The walk has to meet every piece, in order.
+// Down to `blind_depth` it also enters the copies that miss, in case something in them doesn't.
+fn expect_as_model(shape: Shape, seen: Window, max_radius: F64, blind_depth: Int = 0) {
+  pieces = shape.pieces(seen.view, max_radius)
+  labels = pieces.map(piece => piece.ancestry())
+  surely_small = model.fraction((max_radius * 0.999).powi(2))
+
+  var met = 0
+  var pending: List<(List<Text>, Matrix, List<Text>?)> = [([], seen.to_pixels, none)]
+  while pending.pop() is some((ancestry, map, allowed)) {
+    placed = model.product(map, model.onto(shape.bounds))
+    if met < pieces.size and labels[met] == ancestry {
+      expect_piece(pieces[met], placed, max_radius)
+      met += 1
+      continue
+    }
+
+    if model.reaches(placed, width, height) {
+      expect not model.stretches_less(placed, surely_small)
+    } else if ancestry.size >= blind_depth and not is_inside(labels.get(met) else [], ancestry) {
+      continue
+    }
+
+    for part in reverse shape.parts {
+      if allowed is some(names) and not names.has(part.name) { continue }
+      inner = model.product(map, model.matrix(part.map))
+      pending.push((ancestry + [part.name], inner, part.followed_by))
+    }
+  }
+
+  expect met == pieces.size
+}
+
+fn is_inside(label: [Text], ancestry: [Text]) -> Bool {
+  label.first_items(ancestry.size) == ancestry
+}
+
+fn expect_piece(piece: Piece, placed: Matrix, max_radius: F64) {
+  expect piece.circle.radius <= max_radius
+  expect model.holds(piece.circle, placed)
+  expect not model.stretches_less(
+    placed,
+    model.fraction(max(piece.circle.radius - 1e-4, 0.0).powi(2)),
+  )
+  expect model.reaches(
+    model.onto(fractal.Circle { ..piece.circle, radius: piece.circle.radius + 1e-9 }),
+    width,
+    height,
+  )
+  expect piece.depth() == piece.ancestry().size
+}
+
+test "the pieces are those that exact arithmetic finds" (sketches: Sketches, x: i8, y: i8) {
+  shape = sketched(sketches)
+  radius = max(shape.bounds.radius, 1.0)
+  center = shape.bounds.center + Point(F64(x), F64(y)) * radius / 200.0
+  expect_as_model(shape, window(center, radius), 12.0, blind_depth: 3)
+}
+
+test "the fern's pieces are those that exact arithmetic finds" {
+  expect_as_model(fern(), window(Point(1, 5), 4.0), 8.0, blind_depth: 3)
+}
+
+test "so are the pieces at a zoom that floats can't reach" {
+  turning = Shape([
+    Part { name: "a", map: Affine.scaling(0.3).turned(40) },
+    Part { name: "b", map: Affine.scaling(0.41).turned(-70).moved(Point(1, 0.1)) },
+    Part { name: "c", map: Affine.scaling(0.37, toward: Point(0.25, 1)), followed_by: ["b", "c"] },
+  ])
+  seen = window(Point(0, 0), 1.0, [1e10, 3e20])
+  expect turning.pieces(seen.view, 2.0).size > 5
+  expect_as_model(turning, seen, 2.0)
+}
+
+test "a circle that only just touches the window isn't skipped" {
+  // The whole shape's circle rests on the window's right edge, from outside.
+  shape = gasket()
+  scale = 16.0
+  view = View(shape.bounds.center, F64(width) / scale, width, height)
+    .panned(Point(F64(width) / 2.0, 0))
+    .panned(Point(shape.bounds.radius * scale, 0))
+  expect shape.pieces(view, 100.0).map(piece => piece.depth()) == [0]
+  expect shape.pieces(view.panned(Point(1e-9, 0)), 100.0).is_empty()
+}
+
+test "pieces are labeled from the outside in, and can place the shape's points" {
+  pieces = gasket().pieces(View(Point(0.5, 0.5), 1.0, 64, 64), 12.0)
+  expect pieces.size == 9
+  expect pieces[5].ancestry() == ["right", "top"]
+  expect (pieces[5].place(Point(0, 0)) - Point(32, 48)).length() < 1e-9
+  expect (pieces[5].place(Point(1, 0)) - Point(48, 48)).length() < 1e-9
+}
+
+test "a part holds only those that may follow it" {
+  shape = Shape([
+    Part { name: "a", map: Affine.scaling(0.5), followed_by: ["b"] },
+    Part { name: "b", map: Affine.scaling(0.5, toward: Point(1, 0)) },
+  ])
+  labels =
+    shape.pieces(View(Point(0.5, 0), 1.0, 64, 64), 5.0).map(piece => piece.ancestry().join(""))
+  expect labels == ["aba", "abb", "bab", "bba", "bbb"]
+}
+
+test "only the copies that reach the window are expanded" {
+  corner = window(Point(0, 0), F64(1).ldexp(-330))
+  expect gasket().pieces(corner.view, 8.0, max_steps: 1200) succeeds
+  expect_as_model(gasket(), corner, 8.0)
+  expect gasket().pieces(View(Point(1e300, 0), 1e-300, 64, 64), 8.0, max_steps: 0).is_empty()
+}
+
+test "a search that can't finish fails, and doesn't return some of the pieces" {
+  view = View(Point(0.5, 0.5), 1.0, 64, 64)
+  expect gasket().pieces(view, 12.0, max_steps: 12).size == 9
+  expect gasket().pieces(view, 12.0, max_steps: 11) fails :too_many_steps(11)
+  expect gasket()
+    .pieces(View(Point(0, 0), 1e-100, 64, 64), 8.0, max_steps: 99) fails :too_many_steps(99)
+  expect gasket().pieces(view, each(0.0, -1.0, F64.nan(), 1e-20)) fails :too_fine
+}
+
+type Enough {}
+
+test "a visitor can stop the search" {
+  var seen = 0
+  expect gasket().each_piece(View(Point(0.5, 0.5), 1.0, 64, 64), 1.0, _ => {
+    seen += 1
+    if seen == 3 { fail Enough {} }
+  }) fails Enough {}
+
+  expect seen == 3
+}
+
+test "an ancestry can be far deeper than the stack" {
+  shape = Shape([Part { name: "slow", map: Affine.scaling(0.99999) }])
+  view = View(Point(0, 0), shape.bounds.radius, 64, 64)
+  expect shape.pieces(view, 1.0).map(piece => piece.depth() > 400_000) == [true]
+}

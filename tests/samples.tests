@@ -1,0 +1,33 @@
+// Shapes that several tests use.
+
+import fractal { Affine, Part, Point, Shape }
+import ../model { Drawn, fern_maps }
+
+pub fn gasket() -> Shape {
+  Shape([
+    Part { name: "left", map: Affine.scaling(0.5) },
+    Part { name: "right", map: Affine.scaling(0.5, toward: Point(1, 0)) },
+    Part { name: "top", map: Affine.scaling(0.5, toward: Point(0, 1)) },
+  ])
+}
+
+pub fn fern() -> Shape {
+  names = ["stem", "rest", "left", "right"]
+  Shape(List.filled_by(4, i => Part { name: names[i], map: fern_maps[i] }))
+}
+
+// Bit i of `allowed` lets part i follow. If that leaves none, there's no restriction.
+pub data Sketch { drawn: Drawn, allowed: u8 }
+pub type Sketches = List<Sketch> where 1 <= it.size <= 3
+
+pub fn sketched(sketches: Sketches) -> Shape {
+  Shape(List.filled_by(sketches.size, at => {
+    var names = List<Text>()
+    for i in 0..sketches.size {
+      if (sketches[at].allowed >> i) & 1 == 1 { names.push("{i}") }
+    }
+
+    followed_by = if names.is_empty() { none } else { some(names) }
+    Part { name: "{at}", map: sketches[at].drawn.map(), followed_by }
+  }))
+}
