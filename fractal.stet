@@ -22,6 +22,7 @@ pub type ShapeProblem = shape.ShapeProblem
 pub type View = view.View
 pub type Side = view.Side
 pub type ViewProblem = view.ViewProblem
+pub type AncestryProblem = shape.AncestryProblem
 
 pub type Piece = shape.Piece
 pub type SearchProblem = search.SearchProblem

@@ -1,12 +1,13 @@
 // A shape, as the checked list of the smaller copies that it's made of.
 
-part pieces
+part framing, pieces
 
 import ./bounds
+import ./exact { Exact, ExactAffine, ExactPoint }
 import ./geometry { Affine, Circle, Point }
 import ./placement
 import ./search { Lineage, Region, Search, SearchProblem, default_max_steps }
-import ./view { View }
+import ./view { Side, View }
 
 // One of the smaller copies.
 pub data Part {
@@ -53,6 +54,7 @@ pub type Shape {
   pub readonly parts: List<Part>,
   // Encloses the whole shape.
   pub readonly bounds: Circle,
+  positions: Map<Text, Int>,
   // Each part's map, for the coordinates in which `bounds` is the unit circle.
   internal readonly steps: List<Affine>,
   internal readonly menus: List<Menu>,
@@ -82,10 +84,11 @@ pub fn Shape.new(take parts: List<Part>) -> Shape fails ShapeProblem {
     fail :does_not_shrink(part.name)
   }
 
-  (menus, menu_after) = build_menus(parts, index_by_name(parts))
+  positions = index_by_name(parts)
+  (menus, menu_after) = build_menus(parts, positions)
   circle = bounds.enclosing_circle(parts.map(part => part.map)) else fail :too_large
   steps = parts.map(part => placement.step(part.map, circle))
-  Shape { parts, bounds: circle, steps, menus, menu_after }
+  Shape { parts, bounds: circle, positions, steps, menus, menu_after }
 }
 
 fn index_by_name(parts: [Part]) -> Map<Text, Int> {
