@@ -3,6 +3,7 @@
 pub module
 
 import ./geometry
+import ./grid
 import ./search
 import ./shape
 import ./triangle
@@ -27,3 +28,5 @@ pub type AncestryProblem = shape.AncestryProblem
 pub type Piece = shape.Piece
 pub type SearchProblem = search.SearchProblem
 pub const default_max_steps = search.default_max_steps
+
+pub type Grid = grid.Grid
