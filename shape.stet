@@ -5,6 +5,7 @@ part framing, pieces
 import ./bounds
 import ./exact { Exact, ExactAffine, ExactPoint }
 import ./geometry { Affine, Circle, Point }
+import ./lottery { Lottery }
 import ./placement
 import ./search { Lineage, Region, Search, SearchProblem, default_max_steps }
 import ./view { Side, View }
@@ -17,6 +18,15 @@ pub data Part {
   // The parts that this one holds copies of, which are those that may come next in an ancestry. By
   // default that's all of them.
   followed_by: List<Text>? = none,
+  // How dense this copy is drawn: among the parts that may come next, each gets samples in
+  // proportion to its weight. By default it's the share of area that the map keeps.
+  weight: F64? = none,
+}
+
+// A thin or flat copy counts as a quarter as wide as it's long, so that a fern's stem still shows.
+fn Part.log_weight(self) -> F64 {
+  area = (@map.xx * @map.yy - @map.xy * @map.yx).abs()
+  (@weight else max(area, @map.stretch().powi(2) / 4.0)).ln()
 }
 
 // A case that holds one name holds that of the part at fault.
@@ -24,6 +34,7 @@ pub type ShapeProblem =
   | no_parts
   | not_finite(Text)
   | does_not_shrink(Text)
+  | bad_weight(Text)
   | repeated_name(Text)
   | unknown_follower(name: Text, follower: Text)
   | dead_end(Text)
@@ -35,6 +46,7 @@ ShapeProblem is Shown {
       :no_parts => "a shape needs at least one part"
       :not_finite(name) => "the map of {name} has a number that isn't finite"
       :does_not_shrink(name) => "the map of {name} doesn't shrink in every direction"
+      :bad_weight(name) => "the weight of {name} has to be finite and above zero"
       :repeated_name(name) => "more than one part is named {name}"
       :unknown_follower(name, follower) => "{name} is followed by {follower}, which isn't a part"
       :dead_end(name) => "nothing may follow {name}, so it would be empty"
@@ -45,7 +57,23 @@ ShapeProblem is Shown {
 
 // The positions of the parts that may come next, in order. Parts that allow the same ones share a
 // menu, so a shape without restrictions has only one.
-internal data Menu { parts: List<Int> }
+internal data Menu {
+  parts: List<Int>,
+  // Chooses a position in `parts`, by their weights.
+  lottery: Lottery,
+  // The natural logarithm of the chance that each is chosen.
+  log_chances: List<F64>,
+}
+
+fn Menu.new(take allowed: List<Int>, parts: [Part]) -> Menu {
+  log_weights = allowed.map(i => parts[i].log_weight())
+  lottery = Lottery(log_weights)
+  Menu {
+    parts: allowed,
+    log_chances: log_weights.map(weight => weight - lottery.log_total),
+    lottery,
+  }
+}
 
 // The position of the menu that has every part. An ancestry starts there.
 internal const whole_menu = 0
@@ -84,6 +112,10 @@ pub fn Shape.new(take parts: List<Part>) -> Shape fails ShapeProblem {
     fail :does_not_shrink(part.name)
   }
 
+  if parts.first_where(part => not part.log_weight().is_finite()) is some(part) {
+    fail :bad_weight(part.name)
+  }
+
   positions = index_by_name(parts)
   (menus, menu_after) = build_menus(parts, positions)
   circle = bounds.enclosing_circle(parts.map(part => part.map)) else fail :too_large
@@ -112,7 +144,7 @@ fn build_menus(parts: [Part], positions: Map<Text, Int>) -> (List<Menu>, List<In
     })
   }
 
-  (known.keys().map(allowed => Menu { parts: allowed }), menu_after)
+  (known.keys().map(allowed => Menu(allowed, parts)), menu_after)
 }
 
 fn followers(name: Str, names: [Text], positions: Map<Text, Int>) -> List<Int> {

@@ -54,6 +54,23 @@ test "other mistakes are refused" {
   expect Shape([Part { name: "a", map }]) fails :not_finite("a")
 }
 
+test "a weight has to be finite and above zero" {
+  weight = each(0.0, -1.0, F64.nan(), F64.infinity())
+  expect Shape([half("a"), Part { ..half("b"), weight }]) fails :bad_weight("b")
+}
+
+test "a weight is the map's area unless it's given, and a flat map has some too" {
+  shape = Shape([
+    Part { name: "area", map: Affine { xy: 0.5, yx: 0.8 } },
+    Part { name: "flat", map: Affine { yy: 0.4 } },
+    Part { name: "point", map: Affine {} },
+    Part { ..half("given"), weight: 0.56 },
+  ])
+  for i, expected in [0.4, 0.04, 0.0, 0.56] {
+    expect shape.menus[whole_menu].log_chances[i].exp().is_near(expected, 1e-12)
+  }
+}
+
 test "a refusal's message has the name" {
   expect "{ShapeProblem.does_not_shrink("stem")}"
     == "the map of stem doesn't shrink in every direction"
