@@ -4,6 +4,7 @@ pub module
 
 import ./geometry
 import ./grid
+import ./sampler
 import ./search
 import ./shape
 import ./triangle
@@ -30,3 +31,5 @@ pub type SearchProblem = search.SearchProblem
 pub const default_max_steps = search.default_max_steps
 
 pub type Grid = grid.Grid
+pub type Sampler = sampler.Sampler
+pub type BadRandomNumber = sampler.BadRandomNumber

@@ -35,19 +35,31 @@ SearchProblem is Shown {
 pub data Link { part: Int, depth: Int, parent: Frozen<Link>? }
 
 // Which copy a region is. The whole shape has no link.
-pub data Lineage { link: Frozen<Link>?, menu: Int }
+pub data Lineage {
+  link: Frozen<Link>? = none,
+  // The menu of the parts that it holds.
+  menu: Int = whole_menu,
+  // The natural logarithm of its share of the shape's weight.
+  log_share: F64 = 0.0,
+}
 
 pub fn Lineage.depth(self) -> Int { @link?.depth else 0 }
 
-fn Lineage.child(self, shape: Shape, part: Int) -> Lineage {
-  link = Link { part, depth: @depth() + 1, parent: @link }
-  Lineage { link: Frozen.of(link), menu: shape.menu_after[part] }
+// Returns the lineage of the copy at a position in this one's menu.
+fn Lineage.child(self, shape: Shape, choice: Int) -> Lineage {
+  menu = shape.menus[@menu]
+  part = menu.parts[choice]
+  Lineage {
+    link: Frozen.of(Link { part, depth: @depth() + 1, parent: @link }),
+    menu: shape.menu_after[part],
+    log_share: @log_share + menu.log_chances[choice],
+  }
 }
 
 // A copy whose circle touches the window.
 pub data Region { placement: Placement, circle: Circle, lineage: Lineage }
 
-pub type Search { shape: read Shape, view: read View, max_steps: Size, steps: Int = 0 }
+pub type Search { shape: read Shape, view: read View, max_steps: Size, pub readonly steps: Int = 0 }
 
 pub fn Search.new(shape: Shape, view: View, max_steps: Size) -> Search {
   Search { shape, view, max_steps }
@@ -57,9 +69,7 @@ pub fn Search.new(shape: Shape, view: View, max_steps: Size) -> Search {
 pub fn Search.roots(edit self) -> List<Region> fails SearchProblem {
   onto_bounds = placement.onto(@shape.bounds)
   var roots = List<Region>()
-  var pending: List<(ExactAffine, Lineage)> = [
-    (@view.to_pixels(), Lineage { link: none, menu: whole_menu }),
-  ]
+  var pending: List<(ExactAffine, Lineage)> = [(@view.to_pixels(), Lineage {})]
   while pending.pop() is some((to_pixels, lineage)) {
     exact = to_pixels.after(onto_bounds)
     shift = max((exact.top_bit() else 0) - float_bits, 0)
@@ -72,9 +82,9 @@ pub fn Search.roots(edit self) -> List<Region> fails SearchProblem {
 
     menu = @shape.menus[lineage.menu]
     @spend(menu.parts.size)
-    for part in reverse menu.parts {
+    for choice, part in reverse menu.parts {
       inner = to_pixels.after(ExactAffine(@shape.parts[part].map)).trimmed(lowest_bit)
-      pending.push((inner, lineage.child(@shape, part)))
+      pending.push((inner, lineage.child(@shape, choice)))
     }
   }
 
@@ -85,11 +95,11 @@ pub fn Search.roots(edit self) -> List<Region> fails SearchProblem {
 pub fn Search.split(edit self, region: Region, found: fn(take Region)) fails SearchProblem {
   menu = @shape.menus[region.lineage.menu]
   @spend(menu.parts.size)
-  for part in reverse menu.parts {
+  for choice, part in reverse menu.parts {
     placed = region.placement.inner(@shape.steps[part])
     circle = placed.circle()
     if touches(circle, @corner()) {
-      found(Region { placement: placed, circle, lineage: region.lineage.child(@shape, part) })
+      found(Region { placement: placed, circle, lineage: region.lineage.child(@shape, choice) })
     }
   }
 }

@@ -1,0 +1,106 @@
+// Fills a density grid with random points of a shape.
+//
+// A plain chaos game would miss a zoomed window almost every time. So each point is mapped into one
+// of the regions that touch the window, chosen by its share of the shape's weight. That gives the
+// same densities inside the window, and wastes few samples.
+
+import ./geometry { Affine }
+import ./grid { Grid }
+import ./lottery { Lottery }
+import ./orbit { Orbit }
+import ./search { Region, Search, SearchProblem, default_max_steps }
+import ./shape { Shape }
+import ./view { View }
+
+pub data BadRandomNumber { number: F64 }
+
+BadRandomNumber is Shown {
+  fn text(self) -> Text { "a random number has to be from 0 to 1, and {@number} isn't" }
+}
+
+// What a sample needs of a region.
+type Target { to_pixels: Affine, menu: Int }
+
+pub type Sampler {
+  pub readonly grid: Grid,
+  shape: Shape,
+  orbit: Orbit,
+  targets: List<Target>,
+  // Chooses a target. It's none if nothing touches the window.
+  lottery: Lottery?,
+}
+
+// Makes a sampler whose grid is empty, and has a cell for each of the view's pixels.
+pub fn Sampler.new(take shape: Shape, view: View, max_steps: Size = default_max_steps) -> Sampler
+    fails SearchProblem {
+  claim if succeeds { result.grid.recorded == 0 }
+
+  var search = Search(shape, view, max_steps)
+  regions = tightened(shape, view, search.roots())
+  targets =
+    regions.map(region => Target { to_pixels: region.placement.map, menu: region.lineage.menu })
+  log_shares = regions.map(region => region.lineage.log_share)
+  lottery = if regions.is_empty() { none } else { some(Lottery(log_shares)) }
+  orbit = Orbit(shape)
+  Sampler { grid: Grid(view.width, view.height), shape, orbit, targets, lottery }
+}
+
+// Returns the natural logarithm of the share of the shape's weight that samples are drawn from. A
+// pixel's share of the whole shape is about that share times its count, divided by `recorded`.
+pub fn Sampler.log_share(self) -> F64 { @lottery?.log_total else -F64.infinity() }
+
+// Records `count` more samples. `random` has to return independent numbers that are spread evenly
+// from 0 to 1, and it's called up to three times for each sample. After a failure, the grid has the
+// samples that were finished, and sampling can go on.
+pub fn Sampler.sample<E>(edit self, count: Size, random: fn() -> F64 fails E)
+    fails BadRandomNumber | E {
+  claim if succeeds { @grid.recorded == old @grid.recorded + count }
+  claim if fails {
+    old @grid.recorded <= @grid.recorded < old @grid.recorded + count
+  }
+
+  lottery = @lottery else return @grid.record_outside(count)
+  menu_count = @shape.menus.size
+  for _ in 0..count {
+    // A menu that no target has still feeds the others, so each one gets a turn.
+    if menu_count > 1 {
+      _ = @orbit.advance(@shape, @grid.recorded % menu_count, checked(random()))
+    }
+
+    target = @targets[lottery.draw(checked(random()))]
+    point = @orbit.advance(@shape, target.menu, checked(random()))
+    @grid.record(target.to_pixels.apply(point))
+  }
+}
+
+fn checked(number: F64) -> F64 fails BadRandomNumber {
+  if not (0.0 <= number <= 1.0) { fail BadRandomNumber { number } }
+  number
+}
+
+// Tightening only lowers the share of samples that fall outside, so it's safe to stop at any time.
+const tightening_steps = 100_000
+
+// Splits the regions that reach far outside the window, starting with the heaviest.
+fn tightened(shape: Shape, view: View, take roots: List<Region>) -> List<Region> {
+  var search = Search(shape, view, tightening_steps + shape.parts.size)
+  var loose = Heap.of(roots, is_heavier), tight = List<Region>()
+  while search.steps < tightening_steps and loose.pop(is_heavier) is some(region) {
+    if is_tight(region, view) {
+      tight.push(region)
+    } else {
+      search.split(region, inner => loose.push(inner, is_heavier))
+    }
+  }
+
+  tight + loose.into_list()
+}
+
+fn is_heavier(a: Region, b: Region) -> Bool { a.lineage.log_share > b.lineage.log_share }
+
+// Whether the region is within a narrow margin around the window.
+fn is_tight(region: Region, view: View) -> Bool {
+  center = region.circle.center
+  reach = region.circle.radius - F64(min(view.width, view.height)) / 16.0
+  reach <= center.x <= F64(view.width) - reach and reach <= center.y <= F64(view.height) - reach
+}

@@ -1,0 +1,130 @@
+import fractal { Affine, BadRandomNumber, Grid, Part, Point, Sampler, Shape, View }
+import random
+import ./samples { Sketches, fern, gasket, sketched }
+
+fn sampled(shape: Shape, view: View, count: Size) -> Sampler {
+  var rng = random.new(1), sampler = Sampler(shape, view)
+  sampler.sample(count, () => rng.float())
+  sampler
+}
+
+// The four quarters of the unit square, in reading order, with weights 1 to 4. Each entry has a
+// digit for each quarter that may follow.
+fn quarters(followers: [Str; 4]) -> Shape {
+  Shape(List.filled_by(4, i => Part {
+    name: "{i}",
+    map: Affine.scaling(0.5, toward: Point(F64(i % 2), F64(1 - i / 2))),
+    followed_by: followers[i].char_list().map(digit => "{digit}"),
+    weight: F64(i + 1),
+  }))
+}
+
+// Returns the share of that shape's weight that's in one cell of an 8 by 8 grid.
+fn cell_share(followers: [Str; 4], x: Int, y: Int) -> F64 {
+  var share = 1.0, allowed: Str = "0123"
+  for size in [4, 2, 1] {
+    quarter = x / size % 2 + y / size % 2 * 2
+    if not allowed.contains("{quarter}") { return 0.0 }
+    share *= F64(quarter + 1) / F64(allowed.bytes.sum(digit => Int(digit - '0') + 1))
+    allowed = followers[quarter]
+  }
+
+  share
+}
+
+test "densities follow the weights and restrictions, in the whole shape or a window on it" {
+  followers: [Str; 4] = each(
+    ["0123", "0123", "0123", "0123"],
+    ["123", "023", "013", "012"],
+    // Nothing leads back to 0, and nothing leads on from 2 and 3.
+    ["13", "12", "23", "23"],
+    // This one goes round in a fixed rhythm.
+    ["12", "03", "03", "12"],
+  )
+  (left, top, cells) = each((0, 0, 8), (3, 2, 4))
+  center = Point(F64(2 * left + cells), F64(16 - 2 * top - cells)) / 16.0
+
+  // The third shape is made of the bottom edges of cells, which this nudge moves into those cells.
+  view = View(center, F64(cells) / 8.0, cells, cells).panned(Point(0, -1e-9))
+  sampler = sampled(quarters(followers), view, 100_000)
+  for y in 0..cells {
+    for x in 0..cells {
+      expected = 100_000.0 * cell_share(followers, left + x, top + y) / sampler.log_share().exp()
+
+      // The last term is for the first few points, which can lie on the edge of a cell.
+      expect F64(sampler.grid.count_at(x, y)).is_near(expected, 6.0 * expected.sqrt() + 10.0)
+    }
+  }
+}
+
+test "at a zoom of 1e300, most samples land in the window, and in the right pixels" {
+  sampler = sampled(gasket(), View(Point(0, 0), F64(1).ldexp(-1000), 16, 16), 30_000)
+  expect sampler.grid.outside < 10_000
+
+  // The top right quarter shows a whole gasket, which has the cells whose coordinates share no bit.
+  inside = F64(sampler.grid.recorded - sampler.grid.outside)
+  for y in 0..8 {
+    for x in 0..8 {
+      count = F64(sampler.grid.count_at(8 + x, 7 - y))
+      expect if x & y == 0 { count.is_near(inside / 27.0, 200.0) } else { count < 10.0 }
+    }
+  }
+
+  expect (sampler.log_share() + (inside / 30_000.0).ln()).is_near(-1001.0 * F64(3).ln(), 0.02)
+}
+
+test "samples land only in the circles of pieces, and add up" (
+  sketches: Sketches,
+  x: i8,
+  count: u8,
+) {
+  shape = sketched(sketches)
+  view = shape.view(24, 16).zoomed(2.0).panned(Point(F64(x) / 8.0, 0))
+  pieces = shape.pieces(view, 3.0)
+  grid = sampled(shape, view, count).grid
+  expect grid.recorded == count and grid.counts.sum() + grid.outside == count
+  for at, hits in grid.counts {
+    middle = Point(F64(at % 24), F64(at / 24)) + 0.5
+    expect hits == 0
+      or pieces.any(piece => (piece.circle.center - middle).length() < piece.circle.radius + 0.71)
+  }
+}
+
+test "in a window that the shape misses, every sample is outside" {
+  sampler = sampled(fern(), View(Point(100, 0), 1.0, 4, 4), 50)
+  expect sampler.grid.outside == 50 and sampler.log_share() == -F64.infinity()
+}
+
+test "copies that overlap too much to list can still be sampled" {
+  corners = [Point(0, 0), Point(1, 0), Point(0, 1)]
+  shape = Shape(corners.map(corner => Part {
+    name: "{corner}",
+    map: Affine.scaling(0.98, toward: corner),
+  }))
+
+  expect sampled(shape, View(Point(0.33, 0.33), 0.3, 8, 8), 5000).grid.outside < 1000
+}
+
+test "a search that can't reach the window fails" {
+  expect Sampler(gasket(), View(Point(0, 0), 1e-100, 4, 4), max_steps: 99) fails :too_many_steps(99)
+}
+
+test "the same numbers give the same grid, however the samples are divided among calls" {
+  shape = quarters(["123", "023", "013", "012"])
+  var rng = random.new(1), sampler = Sampler(shape, shape.view(8, 8))
+  for count in [1, 0, 602, 397] { sampler.sample(count, () => rng.float()) }
+  expect sampler.grid.counts == sampled(shape, shape.view(8, 8), 1000).grid.counts
+}
+
+type RanOut {}
+
+test "when the numbers run out or one is bad, the finished samples are kept" {
+  var sampler = Sampler(fern(), fern().view(8, 8))
+  var numbers: List<F64> = [0.5, 1.0, 0.0, 0.0, 1.0]
+  expect sampler.sample(9, () => numbers.pop() else fail RanOut {}) fails RanOut {}
+  expect sampler.grid.recorded == 2
+
+  bad = each(-0.1, 1.1, F64.nan())
+  expect sampler.sample(9, () => bad) fails BadRandomNumber { .. }
+  expect sampler.grid.recorded == 2
+}
