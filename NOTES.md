@@ -14,3 +14,24 @@
    that I forbade it to follow.
 5. The counts in a density grid, plus the samples that fell outside it, equal the samples recorded.
 6. A fitted map takes each corner of my base triangle to the corner that I placed.
+
+## Other rules
+- A map whose stretch is within about 4e-15 of 1 is refused too, since rounding could hide that it's
+  a rotation.
+- A shape is also refused if it has no parts, two parts of one name, a number that isn't finite, a
+  weight that isn't above zero, a follower that isn't a part, or a circle too large for floats.
+- A part that nothing may follow would have no points, so it's refused by name.
+- An ancestry may start with any part. The enclosing circle ignores restrictions, so it can be loose
+  for a restricted shape. Its radius is at least 1e-150.
+- A piece's bounding circle is the circle around its image of the enclosing circle. The one that's
+  returned is larger by a bound on rounding, so a piece that misses the window by less is included.
+- A shape that's no larger than `max_radius` is one piece, with an empty ancestry. A piece that's
+  tens of millions of pixels across is always split.
+- A `max_radius` that isn't above zero and above the rounding error fails with `too_fine`.
+- For the default weight, a copy counts as at least a quarter as wide as it's long. A part that's a
+  single point gets no samples unless it's given a weight.
+- A pixel has its left and top edges. A sample that's on an edge may be rounded to either side.
+- Every sample is recorded, with no warm-up. A random number outside 0 to 1 fails the call, and the
+  samples before it are kept.
+- A base triangle whose corners are on one line is refused. A placed one may be flat or mirrored.
+- A view is from 1 to 2^24 pixels on each side.

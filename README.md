@@ -1,2 +1,63 @@
 # fractal
-A Stet package that builds fractals from sets of shrinking maps.
+A Stet package for shapes that are made of smaller copies of themselves. You give it shrinking maps, or triangles that show where each copy goes, and may say which copy can follow which. It finds a circle around the shape, and gives you what a window shows, as labeled pieces or as a grid of densities. Zoom isn't limited by floats, so 1e900 is fine. It uses no ports.
+
+Add it with `stet add DIR scope/fractal`, where DIR is this folder. `stet run demo/main.stet` draws a fern and a snowflake in the terminal.
+
+```stet
+import random
+import scope/fractal { Affine, Part, Point, Sampler, Shape, Triangle }
+
+fn main() {
+  base = Triangle(Point(0, 0), Point(1, 0), Point(0, 1))
+  placed = Triangle(Point(0, 0.5), Point(0.5, 0.5), Point(0, 1))
+  shape = Shape([
+    Part { name: "left", map: Affine { xx: 0.5, yy: 0.5 } },
+    Part { name: "right", map: Affine.scaling(0.5, toward: Point(1, 0)) },
+    Part { name: "top", map: base.map_to(placed), followed_by: ["left", "right"] },
+  ])
+
+  view = shape.view(640, 480)
+  for piece in shape.pieces(view, max_radius: 100.0) {
+    Console.print("{piece.ancestry().join("/")} is around {piece.circle.center}")
+  }
+
+  close = shape.view_of(["top", "left"], 640, 480).zoomed(2.0)
+  var rng = random.new(1), sampler = Sampler(shape, close)
+  sampler.sample(1_000_000, () => rng.float())
+  Console.print("{sampler.grid.counts.sum()} inside, {sampler.grid.outside} outside")
+}
+```
+
+| Call | What it does |
+|-|-|
+| `Affine { xx, xy, yx, yy, dx, dy }` | A map. `Affine.scaling`, `turned`, `moved` and `after` also build one. |
+| `base.map_to(placed)` | Fits the map that takes one triangle to another. |
+| `Part { name, map, followed_by, weight }` | One copy. It holds the parts in `followed_by`, or by default all of them. `weight` sets how dense it's sampled, and is by default the share of area that the map keeps. |
+| `Shape(parts)` | Checks the parts, and fails with the name of one that doesn't shrink. `shape.bounds` is the enclosing circle. |
+| `shape.view(w, h)`, `shape.view_of(ancestry, w, h)`, `View(center, span, w, h)` | A window of w by h pixels on the whole shape, on one piece, or on any place. |
+| `view.zoomed(factor, anchor)`, `view.panned(offset)` | Another window, with no rounding. `pixel_of` and `point_at` convert positions. |
+| `shape.pieces(view, max_radius)` | Every piece whose circle touches the window, split down to `max_radius` pixels. `each_piece` passes them to a closure instead. |
+| `piece.circle`, `piece.ancestry()`, `piece.place(point)` | A piece's bounds, its names from the outside in, and where it has a point of the shape. |
+| `Sampler(shape, view)`, `sampler.sample(count, random)` | Adds samples to `sampler.grid`, from your numbers between 0 and 1. Call it again for a finer picture. |
+
+Pieces and grids are in pixels, with y pointing down, and the plane's y points up.
+
+Samples are aimed at the window, so at any zoom most land in it. `grid.outside` therefore counts misses, and doesn't measure the rest of the shape. `sampler.log_share()` says how much of the shape is being sampled.
+
+Copies that overlap or are squashed flat, as on a fern's stem, can put billions of pieces in a zoomed window. A search then fails with `too_many_steps`, and never returns just some of them. Its `max_steps` is ten million unless you pass another.
+
+On one core, a piece takes about 0.1 µs and a sample 30 ns. Reaching a zoom of 1e300 takes about 0.1 s.
+
+## What's proved
+- A shape has no map whose `stretch()` is 1 or more. If the maps are finite, it's refused as not shrinking exactly when one has such a stretch, and the name is that of such a part. That `stretch()` never understates is only tested.
+- The counts in a grid, plus the samples outside it, equal the samples recorded, and none is negative. A call of `sample` that succeeds records just as many as were asked for.
+- No piece that `pieces` returns has a radius above `max_radius`.
+- The test of one circle against the window never turns away a circle that has a point of the window in it, for numbers up to 1e12. The search that uses it is only tested.
+
+## What's only tested
+These are compared with a model in exact arithmetic:
+- An accepted map shrinks in every direction.
+- Each map takes the enclosing circle into itself, so it holds the shape.
+- No piece is skipped if its bounding circle touches the window, and each piece's circle holds the true one, in deep zooms too. Ancestries obey the restrictions.
+
+Fitting triangles, moving views, the pixel that a sample lands in, and densities are tested against known answers.

@@ -50,7 +50,11 @@ test "other mistakes are refused" {
   expect Shape([half("a"), half("b", [])]) fails :dead_end("b")
   expect Shape([Part { name: "a", map: Affine { xx: 0.9, dx: 1e308 } }]) fails :too_large
 
-  map = each(Affine { xx: F64.nan() }, Affine { dy: F64.infinity() })
+  map = each(
+    Affine { xx: F64.nan() },
+    Affine { dy: F64.infinity() },
+    Affine.scaling(0.5).turned(F64.infinity()),
+  )
   expect Shape([Part { name: "a", map }]) fails :not_finite("a")
 }
 
