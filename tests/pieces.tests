@@ -1,4 +1,5 @@
 import fractal { Affine, Part, Piece, Point, Shape, View }
+import random
 import ../model { Matrix }
 import ./samples { Sketches, fern, gasket, sketched }
 
@@ -89,15 +90,37 @@ test "the fern's pieces are those that exact arithmetic finds" {
   expect_as_model(fern(), window(Point(1, 5), 4.0), 8.0, blind_depth: 3)
 }
 
-test "so are the pieces at a zoom that floats can't reach" {
-  turning = Shape([
+fn turning() -> Shape {
+  Shape([
     Part { name: "a", map: Affine.scaling(0.3).turned(40) },
     Part { name: "b", map: Affine.scaling(0.41).turned(-70).moved(Point(1, 0.1)) },
     Part { name: "c", map: Affine.scaling(0.37, toward: Point(0.25, 1)), followed_by: ["b", "c"] },
   ])
+}
+
+test "so are the pieces at a zoom that floats can't reach" {
   seen = window(Point(0, 0), 1.0, [1e10, 3e20])
-  expect turning.pieces(seen.view, 2.0).size > 5
-  expect_as_model(turning, seen, 2.0)
+  expect turning().pieces(seen.view, 2.0).size > 5
+  expect_as_model(turning(), seen, 2.0)
+}
+
+test "so are those at the end of a dive that centers on a piece and zooms, again and again" {
+  shape = turning()
+  var rng = random.new(each(0..4)), seen = window(Point(0.5, 0.5), 2.0)
+  middle = Point(F64(width), F64(height)) / 2
+  for _ in 0..20 {
+    piece = rng.choice(shape.pieces(seen.view, 0.5)) else panic("the dive has lost the shape")
+    offset = middle - piece.circle.center
+    var to_pixels = copy seen.to_pixels
+    for map in [Affine.scaling(1.0).moved(offset), Affine.scaling(37.0, toward: middle)] {
+      to_pixels = model.product(model.matrix(map), to_pixels)
+    }
+
+    seen = Window { view: seen.view.panned(offset).zoomed(37.0), to_pixels }
+  }
+
+  expect shape.pieces(seen.view, 2.0).size > 5
+  expect_as_model(shape, seen, 2.0)
 }
 
 test "a circle that only just touches the window isn't skipped" {
