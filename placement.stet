@@ -79,9 +79,6 @@ pub proof fn no_touch_is_missed(circle: Circle, corner: Point, point: Point) {
 proof fn gap_is_least(coordinate: F64, inside: F64, end: F64) {
   require coordinate.abs() <= 1e12, 0.0 <= inside <= end <= 1e12
   claim 0.0 <= gap(coordinate, end) <= (coordinate - inside).abs()
-
-  prove coordinate - end <= coordinate - inside
-  prove coordinate - inside <= coordinate
 }
 
 proof fn squares_keep_order(a: F64, b: F64, x: F64, y: F64) {
