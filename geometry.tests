@@ -1,8 +1,6 @@
-import arrays
-
 fn small_map(entries: [i8; 6]) -> Affine {
-  [xx, xy, yx, yy, dx, dy] = arrays.map(entries, n => F64(n) / 300.0)
-  Affine { xx, xy, yx, yy, dx, dy }
+  n = entries.map(entry => F64(entry) / 300.0)
+  Affine { xx: n[0], xy: n[1], yx: n[2], yy: n[3], dx: n[4], dy: n[5] }
 }
 
 test "a map can be built by scaling, turning and moving" {

@@ -1,7 +1,6 @@
 // Plain geometry on exact fractions, for the tests to judge the package by. It shares no arithmetic
 // with the package.
 
-import arrays
 import big { Integer }
 import ./geometry { Affine, Circle, Point }
 
@@ -86,8 +85,8 @@ pub data Drawn { xx: i8, xy: i8, yx: i8, yy: i8, dx: i8, dy: i8 }
 
 // Turns generated numbers into a map that stretches by at most 0.6.
 pub fn Drawn.map(self) -> Affine {
-  [xx, xy, yx, yy] = arrays.map([@xx, @xy, @yx, @yy], n => F64(Int(n) * 37 % 128) / 427.0)
-  Affine { xx, xy, yx, yy, dx: F64(@dx) / 10.0, dy: F64(@dy) / 10.0 }
+  n = [@xx, @xy, @yx, @yy].map(entry => F64(Int(entry) * 37 % 128) / 427.0)
+  Affine { xx: n[0], xy: n[1], yx: n[2], yy: n[3], dx: F64(@dx) / 10.0, dy: F64(@dy) / 10.0 }
 }
 
 pub type Drawing = List<Drawn> where 1 <= it.size <= 4

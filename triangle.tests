@@ -1,10 +1,8 @@
-import arrays
-
 const unit = Triangle(Point(0, 0), Point(1, 0), Point(0, 1))
 
-fn triangle(n: [i8; 6]) -> Triangle {
-  [ax, ay, bx, by, cx, cy] = arrays.map(n, each_one => F64(each_one))
-  Triangle(Point(ax, ay), Point(bx, by), Point(cx, cy))
+fn triangle(coordinates: [i8; 6]) -> Triangle {
+  n = coordinates.map(coordinate => F64(coordinate))
+  Triangle(Point(n[0], n[1]), Point(n[2], n[3]), Point(n[4], n[5]))
 }
 
 test "each corner goes where it was placed, unless the base is flat" (from: [i8; 6], to: [i8; 6]) {
