@@ -124,6 +124,8 @@ pub fn Shape.new(take parts: List<Part>) -> Shape fails ShapeProblem {
 }
 
 fn index_by_name(parts: [Part]) -> Map<Text, Int> {
+  claim succeeds or fails :repeated_name(_)
+
   var positions = Map<Text, Int>()
   for i, part in parts {
     if positions.has(part.name) { fail ShapeProblem.repeated_name(part.name) }
@@ -135,6 +137,8 @@ fn index_by_name(parts: [Part]) -> Map<Text, Int> {
 
 // Returns the distinct menus, and the position of each part's.
 fn build_menus(parts: [Part], positions: Map<Text, Int>) -> (List<Menu>, List<Int>) {
+  claim succeeds or fails :dead_end(_) or fails :unknown_follower(_, _)
+
   var known = Map.of_pairs([(List.filled_by(parts.size, i => i), whole_menu)])
   var menu_after = List<Int>()
   for part in parts {
