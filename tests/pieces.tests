@@ -185,3 +185,10 @@ test "an ancestry can be far deeper than the stack" {
   view = View(Point(0, 0), shape.bounds.radius, 64, 64)
   expect shape.pieces(view, 1.0).map(piece => piece.depth() > 400_000) == [true]
 }
+
+test "the largest window has the same pieces as a small one" {
+  small = gasket().pieces(gasket().view(64, 64), 3.0)
+  large = gasket().pieces(gasket().view(1 << 24, 1 << 24), 3.0 * F64(1 << 18))
+  expect small.size == 81
+  expect large.map(piece => piece.ancestry()) == small.map(piece => piece.ancestry())
+}
