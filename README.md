@@ -46,7 +46,7 @@ Samples are aimed at the window, so at any zoom most land in it. `grid.outside` 
 
 Copies that overlap or are squashed flat, as on a fern's stem, can put billions of pieces in a zoomed window. A search then fails with `too_many_steps`, and never returns just some of them. Its `max_steps` is ten million unless you pass another.
 
-On one core, a piece takes about 0.1 µs and a sample 30 ns. Reaching a zoom of 1e300 takes about 0.1 s.
+On one core, a piece takes about 0.1 µs and a sample 30 ns, or several times that in a grid of gigabytes. Reaching a zoom of 1e300 takes about 0.1 s.
 
 ## What's proved
 - A shape has no map whose `stretch()` is 1 or more. If the maps are finite, it's refused as not shrinking exactly when one has such a stretch, and the name is that of such a part. That `stretch()` never understates is only tested.
