@@ -23,6 +23,26 @@ test "after any steps, the circle holds the true one and is barely larger" (
   expect placement.error < 100.0 * first_error
 }
 
+test "the circle holds the true one when step after step rounds the same way" {
+  // Each step moves the offset by less than half of its last place, so floats lose every move.
+  map = Affine { xx: 255.0 / 256.0, yy: 255.0 / 256.0, dx: 1.0 / 256.0 }
+  to_pixels = Affine.scaling(F64(1).ldexp(-22)).moved(Point(F64(1).ldexp(24), 0))
+
+  var truth = model.matrix(to_pixels), placement = Placement(ExactAffine(to_pixels), 0)
+  for _ in 0..400 {
+    truth = model.product(truth, model.matrix(map))
+    placement = placement.inner(map)
+  }
+
+  expect placement.map.dx == to_pixels.dx
+  expect model.holds(placement.circle(), truth)
+}
+
+test "trimming stays within its allowance, for the largest shape and the most steps" {
+  // A step drops up to 2^lowest_bit from each of six numbers, which is less than 2^3 times that.
+  expect F64(1).ldexp(lowest_bit + 3 + 1025 + 63) < trimming_error
+}
+
 test "a circle touches the window if it reaches an edge or a corner, or surrounds it" {
   (x, y, reach) =
     each((-5.0, 4.0, 5.0), (25.0, 4.0, 5.0), (9.0, -2.0, 2.0), (23.0, 14.0, 5.0), (-3.0, -4.0, 5.0))

@@ -1,7 +1,7 @@
 import fractal { Affine, Part, Piece, Point, Shape, View }
 import random
 import ../model { Matrix }
-import ./samples { Sketches, fern, gasket, sketched }
+import ./samples { Sketches, fern, gasket, quarters, sketched }
 
 const width = 64
 const height = 48
@@ -119,6 +119,42 @@ test "so are those at the end of a dive that centers on a piece and zooms, again
     seen = Window { view: seen.view.panned(offset).zoomed(37.0), to_pixels }
   }
 
+  expect shape.pieces(seen.view, 2.0).size > 5
+  expect_as_model(shape, seen, 2.0)
+}
+
+// Such a window sees several copies that are each too large for floats, so the exact half of the
+// search has to branch.
+test "so are those where large restricted copies meet, in a deep zoom" {
+  shape = quarters(
+    each(
+      ["0123", "0123", "0123", "0123"],
+      ["013", "0123", "12", "023"],
+      ["123", "023", "013", "012"],
+      ["23", "12", "0123", "03"],
+    )
+  )
+  center = each(Point(0.5, 0.5), Point(0.5, 0.25), Point(0.375, 0.5))
+  expect_as_model(shape, window(center, F64(1).ldexp(-55)), 12.0)
+}
+
+test "where four copies meet, those that may go on toward the corner come in order" {
+  // The middle of the square is in 0333…, 1222…, 2111… and 3000…, and here 2 may not follow 2.
+  shape = quarters(["03", "12", "13", "03"])
+  pieces = shape.pieces(View(Point(0.5, 0.5), F64(1).ldexp(-55), 64, 64), 50.0)
+  var starts = pieces.map(piece => piece.ancestry()[..55].join(""))
+  starts.dedup()
+  expect starts == ["0" + "3".repeat(54), "2" + "1".repeat(54), "3" + "0".repeat(54)]
+}
+
+test "so are those in a deep zoom into a shape of any size" {
+  size = F64(1).ldexp(each(-400, 200, 1020))
+  shape = Shape(turning().parts.map(part => Part {
+    ..part,
+    map: Affine { ..part.map, dx: part.map.dx * size, dy: part.map.dy * size },
+  }))
+
+  seen = window(Point(0, 0), size, [1e10, 3e20])
   expect shape.pieces(seen.view, 2.0).size > 5
   expect_as_model(shape, seen, 2.0)
 }

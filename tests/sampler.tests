@@ -1,6 +1,6 @@
 import fractal { Affine, BadRandomNumber, Grid, Part, Point, Sampler, Shape, View }
 import random
-import ./samples { Sketches, fern, gasket, sketched }
+import ./samples { Sketches, fern, gasket, quarters, sketched }
 
 fn sampled(shape: Shape, view: View, count: Size) -> Sampler {
   var rng = random.new(1), sampler = Sampler(shape, view)
@@ -8,18 +8,7 @@ fn sampled(shape: Shape, view: View, count: Size) -> Sampler {
   sampler
 }
 
-// The four quarters of the unit square, in reading order, with weights 1 to 4. Each entry has a
-// digit for each quarter that may follow.
-fn quarters(followers: [Str; 4]) -> Shape {
-  Shape(List.filled_by(4, i => Part {
-    name: "{i}",
-    map: Affine.scaling(0.5, toward: Point(F64(i % 2), F64(1 - i / 2))),
-    followed_by: followers[i].char_list().map(digit => "{digit}"),
-    weight: F64(i + 1),
-  }))
-}
-
-// Returns the share of that shape's weight that's in one cell of an 8 by 8 grid.
+// Returns the share of the quarters' weight that's in one cell of an 8 by 8 grid.
 fn cell_share(followers: [Str; 4], x: Int, y: Int) -> F64 {
   var share = 1.0, allowed: Str = "0123"
   for size in [4, 2, 1] {

@@ -16,6 +16,17 @@ pub fn fern() -> Shape {
   Shape(List.filled_by(4, i => Part { name: names[i], map: fern_maps[i] }))
 }
 
+// The four quarters of the unit square, in reading order, with weights 1 to 4. Each entry has a
+// digit for each quarter that may follow.
+pub fn quarters(followers: [Str; 4]) -> Shape {
+  Shape(List.filled_by(4, i => Part {
+    name: "{i}",
+    map: Affine.scaling(0.5, toward: Point(F64(i % 2), F64(1 - i / 2))),
+    followed_by: followers[i].char_list().map(digit => "{digit}"),
+    weight: F64(i + 1),
+  }))
+}
+
 // Bit i of `allowed` lets part i follow. If that leaves none, there's no restriction.
 pub data Sketch { drawn: Drawn, allowed: u8 }
 pub type Sketches = List<Sketch> where 1 <= it.size <= 3
