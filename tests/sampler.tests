@@ -8,11 +8,11 @@ fn sampled(shape: Shape, view: View, count: Size) -> Sampler {
   sampler
 }
 
-// Returns the share of the quarters' weight that's in one cell of an 8 by 8 grid.
-fn cell_share(followers: [Str; 4], x: Int, y: Int) -> F64 {
+// Returns the share of the quarters' weight that's in one cell of a grid with 2^depth to a side.
+fn cell_share(followers: [Str; 4], depth: Int, x: Int, y: Int) -> F64 {
   var share = 1.0, allowed: Str = "0123"
-  for size in [4, 2, 1] {
-    quarter = x / size % 2 + y / size % 2 * 2
+  for bit in reverse 0..depth {
+    quarter = (x >> bit) % 2 + (y >> bit) % 2 * 2
     if not allowed.contains("{quarter}") { return 0.0 }
     share *= F64(quarter + 1) / F64(allowed.bytes.sum(digit => Int(digit - '0') + 1))
     allowed = followers[quarter]
@@ -38,9 +38,24 @@ test "densities follow the weights and restrictions, in the whole shape or a win
   sampler = sampled(quarters(followers), view, 100_000)
   for y in 0..cells {
     for x in 0..cells {
-      expected = 100_000.0 * cell_share(followers, left + x, top + y) / sampler.log_share().exp()
+      expected = 100_000.0 * cell_share(followers, 3, left + x, top + y) / sampler.log_share().exp()
 
       // The last term is for the first few points, which can lie on the edge of a cell.
+      expect F64(sampler.grid.count_at(x, y)).is_near(expected, 6.0 * expected.sqrt() + 10.0)
+    }
+  }
+}
+
+test "so do those where large copies meet, in a deep zoom" {
+  // Two of the four copies around the middle may go on toward it, and they're about as heavy.
+  followers: [Str; 4] = ["23", "01", "012", "13"]
+  view = View(Point(0.5, 0.5), F64(1).ldexp(-55), 8, 8)
+  sampler = sampled(quarters(followers), view, 100_000)
+  corner = (1 << 57) - 4
+  for y in 0..8 {
+    for x in 0..8 {
+      share = cell_share(followers, 58, corner + x, corner + y)
+      expected = 100_000.0 * share / sampler.log_share().exp()
       expect F64(sampler.grid.count_at(x, y)).is_near(expected, 6.0 * expected.sqrt() + 10.0)
     }
   }
@@ -92,6 +107,29 @@ test "copies that overlap too much to list can still be sampled" {
   }))
 
   expect sampled(shape, View(Point(0.33, 0.33), 0.3, 8, 8), 5000).grid.outside < 1000
+}
+
+test "no weight is lost when there are too many copies to aim at each one" {
+  // Each half of this line is there twice, so the weight is even, and 2^20 copies share a pixel.
+  halves = [(0.0, 1.0), (0.0, 3.0), (1.0, 1.0), (1.0, 3.0)]
+  shape = Shape(halves.map(((end, weight)) => Part {
+    name: "{end} {weight}",
+    map: Affine.scaling(0.5, toward: Point(end, 0)),
+    weight,
+  }))
+
+  pixel = F64(1).ldexp(-20)
+  sampler = sampled(shape, View(Point(0.3, 0), 4.0 * pixel, 4, 1), 400_000)
+  expected = 400_000.0 * pixel / sampler.log_share().exp()
+  expect expected > 2000.0
+  for count in sampler.grid.counts { expect F64(count).is_near(expected, 6.0 * expected.sqrt()) }
+}
+
+test "the fern's stem shows in a zoom where its copies are too many to aim at" {
+  grid = sampled(fern(), View(Point(0, 1), 1e-5, 3, 4), 200_000).grid
+  for y in 0..4 {
+    expect grid.count_at(0, y) == 0 and grid.count_at(1, y) > 100 and grid.count_at(2, y) == 0
+  }
 }
 
 test "a search that can't reach the window fails" {
