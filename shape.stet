@@ -29,6 +29,11 @@ fn Part.log_weight(self) -> F64 {
   (@weight else max(area, @map.stretch().powi(2) / 4.0)).ln()
 }
 
+// Whether the user lets `next` come right after this part in an ancestry.
+internal spec fn Part.allows(self, next: Part) -> Bool {
+  if @followed_by is some(names) { names.has(next.name) } else { true }
+}
+
 // A case that holds one name holds that of the part at fault.
 pub type ShapeProblem =
   | no_parts
@@ -66,6 +71,8 @@ internal data Menu {
 }
 
 fn Menu.new(take allowed: List<Int>, parts: [Part]) -> Menu {
+  claim result.parts == old allowed
+
   log_weights = allowed.map(i => parts[i].log_weight())
   lottery = Lottery(log_weights)
   Menu {
@@ -73,6 +80,34 @@ fn Menu.new(take allowed: List<Int>, parts: [Part]) -> Menu {
     log_chances: log_weights.map(weight => weight - lottery.log_total),
     lottery,
   }
+}
+
+// Whether a menu has just the parts that may come after `last`, or all of them if that's none. Each
+// is there once, and they're in order.
+internal spec fn lists_followers(menu: [Int], parts: [Part], last: Part?) -> Bool {
+  (every part in menu { 0 <= part < parts.size })
+    and (every j in 0..menu.size {
+      every i in 0..j { menu[i] < menu[j] }
+    })
+    and every part in 0..parts.size {
+      menu.has(part) == if last is some(before) { before.allows(parts[part]) } else { true }
+    }
+}
+
+spec fn are_menus_of(parts: [Part], menus: [Menu], menu_after: [Int]) -> Bool {
+  menus.size > whole_menu
+    and lists_followers(menus[whole_menu].parts, parts, none)
+    and menu_after.size == parts.size
+    and every i in 0..parts.size {
+      0 <= menu_after[i] < menus.size
+        and lists_followers(menus[menu_after[i]].parts, parts, parts[i])
+    }
+}
+
+// Whether `positions` finds each part by its name, and has nothing else.
+spec fn is_index_of(parts: [Part], positions: Map<Text, Int>) -> Bool {
+  (every i in 0..parts.size { positions.get(parts[i].name) == i })
+    and every name, i in positions { 0 <= i < parts.size and parts[i].name == name }
 }
 
 // The position of the menu that has every part. An ancestry starts there.
@@ -90,6 +125,8 @@ pub type Shape {
   internal readonly menu_after: List<Int>,
 }
   claim every part in @parts { part.map.stretch() < 1.0 }
+  claim is_index_of(@parts, @positions)
+  claim are_menus_of(@parts, @menus, @menu_after)
 
 pub fn Shape.new(take parts: List<Part>) -> Shape fails ShapeProblem {
   spec given = old parts
@@ -125,9 +162,12 @@ pub fn Shape.new(take parts: List<Part>) -> Shape fails ShapeProblem {
 
 fn index_by_name(parts: [Part]) -> Map<Text, Int> {
   claim succeeds or fails :repeated_name(_)
+  claim if succeeds { is_index_of(parts, result) }
 
   var positions = Map<Text, Int>()
   for i, part in parts {
+    invariant is_index_of(parts[..i], positions)
+
     if positions.has(part.name) { fail ShapeProblem.repeated_name(part.name) }
     positions[part.name] = i
   }
@@ -137,11 +177,21 @@ fn index_by_name(parts: [Part]) -> Map<Text, Int> {
 
 // Returns the distinct menus, and the position of each part's.
 fn build_menus(parts: [Part], positions: Map<Text, Int>) -> (List<Menu>, List<Int>) {
+  proved require is_index_of(parts, positions)
   claim succeeds or fails :dead_end(_) or fails :unknown_follower(_, _)
+  claim if succeeds { are_menus_of(parts, result.0, result.1) }
 
   var known = Map.of_pairs([(List.filled_by(parts.size, i => i), whole_menu)])
   var menu_after = List<Int>()
-  for part in parts {
+  for done, part in parts {
+    invariant known.size > 0 and lists_followers(known.keys()[whole_menu], parts, none)
+    invariant every i in 0..known.size { known.entry_list()[i].value == i }
+    invariant menu_after.size == done
+    invariant every i in 0..done {
+      0 <= menu_after[i] < known.size
+        and lists_followers(known.keys()[menu_after[i]], parts, parts[i])
+    }
+
     menu_after.push(match part.followed_by {
       none => whole_menu
       some(names) => known.get_or_insert(followers(part.name, names, positions), known.size)
@@ -152,6 +202,17 @@ fn build_menus(parts: [Part], positions: Map<Text, Int>) -> (List<Menu>, List<In
 }
 
 fn followers(name: Str, names: [Text], positions: Map<Text, Int>) -> List<Int> {
+  claim succeeds or fails :dead_end(_) or fails :unknown_follower(_, _)
+  claim if succeeds {
+    (every j in 0..result.size {
+      every i in 0..j { result[i] < result[j] }
+    })
+      and (every part in result {
+        any follower in names { positions.get(follower) == part }
+      })
+      and every follower in names { positions.get(follower) is some(part) and result.has(part) }
+  }
+
   // Such a part has no points, so accepting it would drop it from every picture without a word.
   if names.is_empty() { fail ShapeProblem.dead_end(name) }
 
