@@ -48,8 +48,8 @@ pub fn Shape.pieces(
     every piece in result { piece.circle.radius <= max_radius }
   }
 
-  var pieces = List<Piece>()
-  @each_piece(view, max_radius, piece => pieces.push(piece), max_steps)
+  var walk = Walk(self, view, max_radius, max_steps), pieces = List<Piece>()
+  while walk.next() is some(piece) { pieces.push(piece) }
   pieces
 }
 
@@ -62,21 +62,41 @@ pub fn Shape.each_piece<E>(
   visit: fn(take Piece) fails E,
   max_steps: Size = default_max_steps,
 ) fails SearchProblem | E {
-  if not (max_radius > 0.0) { fail SearchProblem.too_fine }
+  var walk = Walk(self, view, max_radius, max_steps)
+  while walk.next() is some(piece) { visit(piece) }
+}
 
-  source = Frozen.of(Source { names: @parts.map(part => part.name), bounds: @bounds })
-  var search = Search(self, view, max_steps)
+// A search that finds one piece at a time.
+type Walk {
+  search: Search,
+  max_radius: F64,
+  source: Frozen<Source>,
+  // The regions that are left. The next one is last.
+  pending: List<Region>,
+}
+
+fn Walk.new(shape: Shape, view: View, max_radius: F64, max_steps: Size) -> Walk
+    fails SearchProblem {
+  if not (max_radius > 0.0) { fail :too_fine }
+
+  source = Frozen.of(Source { names: shape.parts.map(part => part.name), bounds: shape.bounds })
+  var search = Search(shape, view, max_steps)
   var pending = search.roots()
   pending.reverse()
-  while pending.pop() is some(region) {
-    if region.circle.radius <= max_radius {
+  Walk { search, max_radius, source, pending }
+}
+
+fn Walk.next(edit self) -> Piece? fails SearchProblem {
+  while @pending.pop() is some(region) {
+    if region.circle.radius <= @max_radius {
       Region { placement: placed, circle, lineage } = take region
-      visit(Piece { circle, from_unit_circle: placed.map, lineage, source })
-    } else if region.placement.error > max_radius {
-      // A radius includes the error, which only grows, so splitting would never end.
-      fail SearchProblem.too_fine
-    } else {
-      search.split(region, inner => pending.push(inner))
+      return Piece { circle, from_unit_circle: placed.map, lineage, source: @source }
     }
+
+    // A radius includes the error, which only grows, so splitting would never end.
+    if region.placement.error > @max_radius { fail :too_fine }
+    @search.split(region, edit @pending)
   }
+
+  none
 }

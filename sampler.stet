@@ -84,12 +84,14 @@ const tightening_steps = 100_000
 // Splits the regions that reach far outside the window, starting with the heaviest.
 fn tightened(shape: Shape, view: View, take roots: List<Region>) -> List<Region> {
   var search = Search(shape, view, tightening_steps + shape.parts.size)
-  var loose = Heap.of(roots, is_heavier), tight = List<Region>()
+  var loose = Heap.of(roots, is_heavier), tight = List<Region>(), copies = List<Region>()
   while search.steps < tightening_steps and loose.pop(is_heavier) is some(region) {
     if is_tight(region, view) {
       tight.push(region)
     } else {
-      search.split(region, inner => loose.push(inner, is_heavier))
+      copies.clear()
+      search.split(region, edit copies)
+      for inner in copies { loose.push(inner, is_heavier) }
     }
   }
 

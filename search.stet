@@ -91,15 +91,19 @@ pub fn Search.roots(edit self) -> List<Region> fails SearchProblem {
   roots
 }
 
-// Passes on each copy in the region that touches the window, from the last part to the first.
-pub fn Search.split(edit self, region: Region, found: fn(take Region)) fails SearchProblem {
+// Pushes each copy in the region that touches the window, from the last part to the first.
+pub fn Search.split(edit self, region: Region, edit found: List<Region>) fails SearchProblem {
   menu = @shape.menus[region.lineage.menu]
   @spend(menu.parts.size)
   for choice, part in reverse menu.parts {
     placed = region.placement.inner(@shape.steps[part])
     circle = placed.circle()
     if touches(circle, @corner()) {
-      found(Region { placement: placed, circle, lineage: region.lineage.child(@shape, choice) })
+      found.push(Region {
+        placement: placed,
+        circle,
+        lineage: region.lineage.child(@shape, choice),
+      })
     }
   }
 }

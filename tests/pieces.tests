@@ -204,6 +204,15 @@ test "a search that can't finish fails, and doesn't return some of the pieces" {
   expect gasket().pieces(view, each(0.0, -1.0, F64.nan(), 1e-20)) fails :too_fine
 }
 
+test "a visitor is given the pieces that are listed" (sketches: Sketches, deep: Bool) {
+  shape = if deep { quarters(["03", "12", "13", "03"]) } else { sketched(sketches) }
+  view = if deep { View(Point(0.5, 0.5), 1e-17, width, height) } else { shape.view(width, height) }
+  var visited = List<Piece>()
+  shape.each_piece(view, 6.0, piece => visited.push(piece))
+  expect visited.map(piece => (piece.ancestry(), piece.circle))
+    == shape.pieces(view, 6.0).map(piece => (piece.ancestry(), piece.circle))
+}
+
 type Enough {}
 
 test "a visitor can stop the search" {
