@@ -14,13 +14,28 @@ pub type Piece {
 // What a piece needs of its shape.
 type Source { names: List<Text>, bounds: Circle }
 
+// Whether this is a copy that the shape allows, and has that shape's names.
+spec fn Piece.is_of(self, shape: Shape) -> Bool {
+  @lineage.is_of(shape) and @source.names == shape.parts.map(part => part.name)
+}
+
+// Whether `names` are those of a path's parts.
+spec fn spells(names: [Text], path: [Int], part_names: [Text]) -> Bool {
+  names.size == path.size and every i in 0..path.size { part_names.get(path[i]) == names[i] }
+}
+
 // Returns the number of names in the ancestry.
 pub fn Piece.depth(self) -> Int { @lineage.depth() }
 
 // Returns the names of the parts that lead to this piece, from the outermost to the innermost.
 pub fn Piece.ancestry(self) -> List<Text> {
+  claim spells(result, @lineage.path(), @source.names)
+
   var names = List<Text>(), next = copy @lineage.link
   while next is some(link) {
+    invariant path_of(next).is_prefix_of(@lineage.path())
+    invariant spells(names.reversed(), @lineage.path()[path_of(next).size..], @source.names)
+
     names.push(@source.names[link.part])
     next = link.parent
   }
@@ -45,12 +60,37 @@ pub fn Shape.pieces(
   max_steps: Size = default_max_steps,
 ) -> List<Piece> fails SearchProblem {
   claim if succeeds {
-    every piece in result { piece.circle.radius <= max_radius }
+    every piece in result { piece.is_of(self) and piece.circle.radius <= max_radius }
   }
 
   var walk = Walk(self, view, max_radius, max_steps), pieces = List<Piece>()
   while walk.next() is some(piece) { pieces.push(piece) }
   pieces
+}
+
+// No piece is labeled with a name that follows one which forbids it.
+pub proof fn ancestries_obey_restrictions(
+  shape: Shape,
+  view: View,
+  max_radius: F64,
+  max_steps: Size,
+  at: Size,
+) {
+  claim if shape.pieces(view, max_radius, max_steps) returns pieces
+      and at < pieces.size
+      and pieces[at].ancestry() returns names {
+    names.size == pieces[at].depth()
+      and (every name in names {
+        any part in shape.parts { part.name == name }
+      })
+      and every i in 1..names.size {
+        every part in shape.parts {
+          if part.name == names[i - 1] and part.followed_by is some(allowed) {
+            allowed.has(names[i])
+          }
+        }
+      }
+  }
 }
 
 // Passes on the same pieces as `pieces` returns, one at a time, without keeping them. If this
@@ -74,6 +114,8 @@ type Walk {
   // The regions that are left. The next one is last.
   pending: List<Region>,
 }
+  claim @source.names == @search.shape.parts.map(part => part.name)
+  claim every region in @pending { region.lineage.is_of(@search.shape) }
 
 fn Walk.new(shape: Shape, view: View, max_radius: F64, max_steps: Size) -> Walk
     fails SearchProblem {

@@ -83,9 +83,13 @@ const tightening_steps = 100_000
 
 // Splits the regions that reach far outside the window, starting with the heaviest.
 fn tightened(shape: Shape, view: View, take roots: List<Region>) -> List<Region> {
+  proved require every root in roots { root.lineage.is_of(shape) }
+
   var search = Search(shape, view, tightening_steps + shape.parts.size)
   var loose = Heap.of(roots, is_heavier), tight = List<Region>(), copies = List<Region>()
   while search.steps < tightening_steps and loose.pop(is_heavier) is some(region) {
+    invariant every other in loose.items() { other.lineage.is_of(shape) }
+
     if is_tight(region, view) {
       tight.push(region)
     } else {

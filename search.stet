@@ -9,7 +9,7 @@
 import ./exact { ExactAffine }
 import ./geometry { Affine, Circle, Point }
 import ./placement { Placement, lowest_bit, touches }
-import ./shape { Shape, whole_menu }
+import ./shape { Shape, menu_extends_path, whole_menu }
 import ./view { View }
 
 // A step is a look at one copy. A shape whose copies overlap heavily can put more of them in a
@@ -34,6 +34,11 @@ SearchProblem is Shown {
 // A region's part, and the chain of those that hold it. Regions share the links of their ancestors.
 pub data Link { part: Int, depth: Int, parent: Frozen<Link>? }
 
+// Returns the positions of a chain's parts, from the outermost to the innermost.
+pub spec fn path_of(link: Frozen<Link>?) -> [Int] {
+  if link is some(last) { path_of(last.parent) + [last.part] } else { [] }
+}
+
 // Which copy a region is. The whole shape has no link.
 pub data Lineage {
   link: Frozen<Link>? = none,
@@ -45,8 +50,19 @@ pub data Lineage {
 
 pub fn Lineage.depth(self) -> Int { @link?.depth else 0 }
 
+pub spec fn Lineage.path(self) -> [Int] { path_of(@link) }
+
+// Whether this is a copy that the shape allows, with its true menu and depth.
+pub spec fn Lineage.is_of(self, shape: Shape) -> Bool {
+  shape.leads_to(@path(), @menu) and @depth() == @path().size
+}
+
 // Returns the lineage of the copy at a position in this one's menu.
 fn Lineage.child(self, shape: Shape, choice: Int) -> Lineage {
+  proved require @is_of(shape)
+  claim result.is_of(shape) and result.path() == @path() + [shape.menus[@menu].parts[choice]]
+
+  proof menu_extends_path(shape, @path(), @menu)
   menu = shape.menus[@menu]
   part = menu.parts[choice]
   Lineage {
@@ -59,7 +75,12 @@ fn Lineage.child(self, shape: Shape, choice: Int) -> Lineage {
 // A copy whose circle touches the window.
 pub data Region { placement: Placement, circle: Circle, lineage: Lineage }
 
-pub type Search { shape: read Shape, view: read View, max_steps: Size, pub readonly steps: Int = 0 }
+pub type Search {
+  pub readonly shape: read Shape,
+  pub readonly view: read View,
+  max_steps: Size,
+  pub readonly steps: Int = 0,
+}
 
 pub fn Search.new(shape: Shape, view: View, max_steps: Size) -> Search {
   Search { shape, view, max_steps }
@@ -67,10 +88,17 @@ pub fn Search.new(shape: Shape, view: View, max_steps: Size) -> Search {
 
 // Returns the largest regions that floats can place, in the order of their ancestries.
 pub fn Search.roots(edit self) -> List<Region> fails SearchProblem {
+  claim if succeeds {
+    every root in result { root.lineage.is_of(@shape) }
+  }
+
   onto_bounds = placement.onto(@shape.bounds)
   var roots = List<Region>()
   var pending: List<(ExactAffine, Lineage)> = [(@view.to_pixels(), Lineage {})]
   while pending.pop() is some((to_pixels, lineage)) {
+    invariant every root in roots { root.lineage.is_of(@shape) }
+    invariant every waiting in pending { waiting.1.is_of(@shape) }
+
     exact = to_pixels.after(onto_bounds)
     shift = max((exact.top_bit() else 0) - float_bits, 0)
     placed = Placement(exact, shift)
@@ -93,6 +121,11 @@ pub fn Search.roots(edit self) -> List<Region> fails SearchProblem {
 
 // Pushes each copy in the region that touches the window, from the last part to the first.
 pub fn Search.split(edit self, region: Region, edit found: List<Region>) fails SearchProblem {
+  proved require region.lineage.is_of(@shape)
+  claim if every other in old found { other.lineage.is_of(@shape) } {
+    every other in found { other.lineage.is_of(@shape) }
+  }
+
   menu = @shape.menus[region.lineage.menu]
   @spend(menu.parts.size)
   for choice, part in reverse menu.parts {

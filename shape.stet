@@ -7,7 +7,7 @@ import ./exact { Exact, ExactAffine, ExactPoint }
 import ./geometry { Affine, Circle, Point }
 import ./lottery { Lottery }
 import ./placement
-import ./search { Lineage, Region, Search, SearchProblem, default_max_steps }
+import ./search { Lineage, Region, Search, SearchProblem, default_max_steps, path_of }
 import ./view { Side, View }
 
 // One of the smaller copies.
@@ -86,12 +86,16 @@ fn Menu.new(take allowed: List<Int>, parts: [Part]) -> Menu {
 // is there once, and they're in order.
 internal spec fn lists_followers(menu: [Int], parts: [Part], last: Part?) -> Bool {
   (every part in menu { 0 <= part < parts.size })
-    and (every j in 0..menu.size {
-      every i in 0..j { menu[i] < menu[j] }
-    })
+    and is_ascending(menu)
     and every part in 0..parts.size {
       menu.has(part) == if last is some(before) { before.allows(parts[part]) } else { true }
     }
+}
+
+internal spec fn is_ascending(numbers: [Int]) -> Bool {
+  every j in 0..numbers.size {
+    every i in 0..j { numbers[i] < numbers[j] }
+  }
 }
 
 spec fn are_menus_of(parts: [Part], menus: [Menu], menu_after: [Int]) -> Bool {
@@ -127,6 +131,28 @@ pub type Shape {
   claim every part in @parts { part.map.stretch() < 1.0 }
   claim is_index_of(@parts, @positions)
   claim are_menus_of(@parts, @menus, @menu_after)
+
+// A path is an ancestry, with each part given by its position. This says whether the restrictions
+// allow one.
+internal spec fn Shape.allows(self, path: [Int]) -> Bool {
+  (every part in path { 0 <= part < @parts.size })
+    and every i in 1..path.size { @parts[path[i - 1]].allows(@parts[path[i]]) }
+}
+
+// Whether the path is allowed, and `menu` is the position of the menu for its next part.
+internal spec fn Shape.leads_to(self, path: [Int], menu: Int) -> Bool {
+  @allows(path) and menu == if path.last() is some(part) { @menu_after[part] } else { whole_menu }
+}
+
+// That menu has just the parts that may be added to the path.
+internal proof fn menu_extends_path(shape: Shape, path: [Int], menu: Int) {
+  require shape.leads_to(path, menu)
+
+  claim 0 <= menu < shape.menus.size and is_ascending(shape.menus[menu].parts)
+  claim every part: Int {
+    shape.menus[menu].parts.has(part) == shape.allows(path + [part])
+  }
+}
 
 pub fn Shape.new(take parts: List<Part>) -> Shape fails ShapeProblem {
   spec given = old parts
@@ -204,9 +230,7 @@ fn build_menus(parts: [Part], positions: Map<Text, Int>) -> (List<Menu>, List<In
 fn followers(name: Str, names: [Text], positions: Map<Text, Int>) -> List<Int> {
   claim succeeds or fails :dead_end(_) or fails :unknown_follower(_, _)
   claim if succeeds {
-    (every j in 0..result.size {
-      every i in 0..j { result[i] < result[j] }
-    })
+    is_ascending(result)
       and (every part in result {
         any follower in names { positions.get(follower) == part }
       })
