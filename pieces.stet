@@ -14,9 +14,19 @@ pub type Piece {
 // What a piece needs of its shape.
 type Source { names: List<Text>, bounds: Circle }
 
-// Whether this is a copy that the shape allows, and has that shape's names.
-spec fn Piece.is_of(self, shape: Shape) -> Bool {
-  @lineage.is_of(shape) and @source.names == shape.parts.map(part => part.name)
+// Whether this is a copy that the window shows, is where its path says, and has its shape's names.
+spec fn Piece.is_true(self, shape: Shape, view: View) -> Bool {
+  @lineage.is_of(shape)
+    and identical(shown_circle(shape, view, @lineage.path()), some(@circle))
+    and @source.names == shape.parts.map(part => part.name)
+}
+
+// Whether the copy at the end of a path is this piece, or is inside it.
+spec fn Piece.holds(self, path: [Int]) -> Bool { @lineage.path().is_prefix_of(path) }
+
+// Whether a path leads to a copy that the window shows, and that's small enough to be a piece.
+spec fn is_wanted(shape: Shape, view: View, max_radius: F64, path: [Int]) -> Bool {
+  shown_circle(shape, view, path) is some(circle) and circle.radius <= max_radius
 }
 
 // Whether `names` are those of a path's parts.
@@ -60,11 +70,35 @@ pub fn Shape.pieces(
   max_steps: Size = default_max_steps,
 ) -> List<Piece> fails SearchProblem {
   claim if succeeds {
-    every piece in result { piece.is_of(self) and piece.circle.radius <= max_radius }
+    every piece in result {
+      piece.is_true(self, view) and piece.circle.radius <= max_radius
+    }
+  }
+
+  // No piece is skipped.
+  claim if succeeds {
+    every path: List<Int> {
+      if is_wanted(self, view, max_radius, path) {
+        any piece in result { piece.holds(path) }
+      }
+    }
   }
 
   var walk = Walk(self, view, max_radius, max_steps), pieces = List<Piece>()
-  while walk.next() is some(piece) { pieces.push(piece) }
+  while walk.next() is some(piece) {
+    invariant every found in pieces {
+      found.is_true(self, view) and found.circle.radius <= max_radius
+    }
+
+    invariant every path: List<Int> {
+      if is_wanted(self, view, max_radius, path) {
+        walk.owes(path) or any found in pieces { found.holds(path) }
+      }
+    }
+
+    pieces.push(piece)
+  }
+
   pieces
 }
 
@@ -115,10 +149,27 @@ type Walk {
   pending: List<Region>,
 }
   claim @source.names == @search.shape.parts.map(part => part.name)
-  claim every region in @pending { region.lineage.is_of(@search.shape) }
+  claim every region in @pending { region.is_true(@search.shape, @search.view) }
+
+// Whether a wanted copy is still to come.
+spec fn Walk.owes(self, path: [Int]) -> Bool {
+  is_wanted(@search.shape, @search.view, @max_radius, path) and covers(@pending, path)
+}
 
 fn Walk.new(shape: Shape, view: View, max_radius: F64, max_steps: Size) -> Walk
     fails SearchProblem {
+  claim if succeeds {
+    identical(result.search.shape, shape)
+      and identical(result.search.view, view)
+      and identical(result.max_radius, max_radius)
+  }
+
+  claim if succeeds {
+    every path: List<Int> {
+      if is_wanted(shape, view, max_radius, path) { result.owes(path) }
+    }
+  }
+
   if not (max_radius > 0.0) { fail :too_fine }
 
   source = Frozen.of(Source { names: shape.parts.map(part => part.name), bounds: shape.bounds })
@@ -129,7 +180,22 @@ fn Walk.new(shape: Shape, view: View, max_radius: F64, max_steps: Size) -> Walk
 }
 
 fn Walk.next(edit self) -> Piece? fails SearchProblem {
+  claim if succeeds and result is some(piece) {
+    piece.is_true(@search.shape, @search.view) and piece.circle.radius <= @max_radius
+  }
+
+  claim if succeeds {
+    every path: List<Int> {
+      if (old self).owes(path) { result is some(piece) and (piece.holds(path) or @owes(path)) }
+    }
+  }
+
   while @pending.pop() is some(region) {
+    invariant every other in @pending { other.is_true(@search.shape, @search.view) }
+    invariant every path: List<Int> {
+      if (old self).owes(path) { covers(@pending, path) }
+    }
+
     if region.circle.radius <= @max_radius {
       Region { placement: placed, circle, lineage } = take region
       return Piece { circle, from_unit_circle: placed.map, lineage, source: @source }

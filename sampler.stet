@@ -4,11 +4,11 @@
 // of the regions that touch the window, chosen by its share of the shape's weight. That gives the
 // same densities inside the window, and wastes few samples.
 
-import ./geometry { Affine }
+import ./geometry { Affine, Circle }
 import ./grid { Grid }
 import ./lottery { Lottery }
 import ./orbit { Orbit }
-import ./search { Region, Search, SearchProblem, default_max_steps }
+import ./search { Region, Search, SearchProblem, covers, default_max_steps, shown_circle, sighting }
 import ./shape { Shape }
 import ./view { View }
 
@@ -30,15 +30,46 @@ pub type Sampler {
   lottery: Lottery?,
 }
 
+// Whether a path leads to a copy whose circle is wholly inside the window.
+spec fn is_inside(shape: Shape, view: View, path: [Int]) -> Bool {
+  shown_circle(shape, view, path) is some(circle) and fits(circle, view)
+}
+
+spec fn fits(circle: Circle, view: View) -> Bool {
+  opaque
+
+  0.0 <= circle.radius <= circle.center.x <= F64(view.width) - circle.radius
+    and circle.radius <= circle.center.y <= F64(view.height) - circle.radius
+}
+
+// Whether this target is the copy at the end of a path, with the menu of what that may hold.
+spec fn Target.is_at(self, shape: Shape, view: View, path: [Int]) -> Bool {
+  shape.leads_to(path, @menu)
+    and sighting(shape, view, path) is some(:placed(placed))
+    and identical(@to_pixels, placed.map)
+}
+
 // Makes a sampler whose grid is empty, and has a cell for each of the view's pixels.
 pub fn Sampler.new(take shape: Shape, view: View, max_steps: Size = default_max_steps) -> Sampler
     fails SearchProblem {
   claim if succeeds { result.grid.recorded == 0 }
 
+  // Each copy that's inside the window is in one that samples are aimed at.
+  claim if succeeds {
+    every path: List<Int> {
+      if is_inside(old shape, view, path) {
+        any target in result.targets {
+          any depth in 0..=path.size { target.is_at(old shape, view, path[..depth]) }
+        }
+      }
+    }
+  }
+
   var search = Search(shape, view, max_steps)
   regions = tightened(shape, view, search.roots())
   targets =
     regions.map(region => Target { to_pixels: region.placement.map, menu: region.lineage.menu })
+  prove every i in 0..regions.size { targets[i].is_at(shape, view, regions[i].lineage.path()) }
   log_shares = regions.map(region => region.lineage.log_share)
   lottery = if regions.is_empty() { none } else { some(Lottery(log_shares)) }
   orbit = Orbit(shape)
@@ -83,19 +114,48 @@ const tightening_steps = 100_000
 
 // Splits the regions that reach far outside the window, starting with the heaviest.
 fn tightened(shape: Shape, view: View, take roots: List<Region>) -> List<Region> {
-  proved require every root in roots { root.lineage.is_of(shape) }
+  proved require every root in roots { root.is_true(shape, view) }
+  claim if succeeds {
+    every region in result { region.is_true(shape, view) }
+  }
+
+  claim if succeeds {
+    every path: List<Int> {
+      if is_inside(shape, view, path) and covers(old roots, path) { covers(result, path) }
+    }
+  }
 
   var search = Search(shape, view, tightening_steps + shape.parts.size)
   var loose = Heap.of(roots, is_heavier), tight = List<Region>(), copies = List<Region>()
   while search.steps < tightening_steps and loose.pop(is_heavier) is some(region) {
-    invariant every other in loose.items() { other.lineage.is_of(shape) }
+    invariant every other in loose.items() { other.is_true(shape, view) }
+    invariant every other in tight { other.is_true(shape, view) }
+    invariant every path: List<Int> {
+      if is_inside(shape, view, path) and covers(old roots, path) {
+        covers(tight, path) or covers(loose.items(), path)
+      }
+    }
 
-    if is_tight(region, view) {
+    if is_tight(region.circle, view) {
       tight.push(region)
     } else {
       copies.clear()
       search.split(region, edit copies)
-      for inner in copies { loose.push(inner, is_heavier) }
+      prove every path: List<Int> {
+        if is_inside(shape, view, path) and region.lineage.path().is_prefix_of(path) {
+          covers(copies, path)
+        }
+      }
+
+      spec others = loose.items()
+      for done, inner in copies {
+        invariant every other in loose.items() { other.is_true(shape, view) }
+        invariant every path: List<Int> {
+          if covers(others, path) or covers(copies[..done], path) { covers(loose.items(), path) }
+        }
+
+        loose.push(inner, is_heavier)
+      }
     }
   }
 
@@ -104,9 +164,11 @@ fn tightened(shape: Shape, view: View, take roots: List<Region>) -> List<Region>
 
 fn is_heavier(a: Region, b: Region) -> Bool { a.lineage.log_share > b.lineage.log_share }
 
-// Whether the region is within a narrow margin around the window.
-fn is_tight(region: Region, view: View) -> Bool {
-  center = region.circle.center
-  reach = region.circle.radius - F64(min(view.width, view.height)) / 16.0
+// Whether the circle is within a narrow margin around the window.
+fn is_tight(circle: Circle, view: View) -> Bool {
+  claim if fits(circle, view) { result }
+
+  center = circle.center
+  reach = circle.radius - F64(min(view.width, view.height)) / 16.0
   reach <= center.x <= F64(view.width) - reach and reach <= center.y <= F64(view.height) - reach
 }

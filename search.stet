@@ -6,6 +6,8 @@
 // A region that's far larger than the window has to be placed exactly, since the window sees only
 // its last digits. From there down, floats are enough, so depth only costs in proportion to itself.
 
+part sighting
+
 import ./exact { ExactAffine }
 import ./geometry { Affine, Circle, Point }
 import ./placement { Placement, lowest_bit, touches }
@@ -75,6 +77,25 @@ fn Lineage.child(self, shape: Shape, choice: Int) -> Lineage {
 // A copy whose circle touches the window.
 pub data Region { placement: Placement, circle: Circle, lineage: Lineage }
 
+// Where a copy is, whose circle touches the window. One that's too large for floats has the exact
+// map from the whole shape to its pixels.
+pub type Sighting = huge(ExactAffine) | placed(Placement)
+
+// Returns where a copy is, given its exact map, or none if its circle misses the window.
+fn sight(shape: Shape, view: View, take to_pixels: ExactAffine) -> Sighting? {
+  exact = to_pixels.after(placement.onto(shape.bounds))
+  shift = max((exact.top_bit() else 0) - float_bits, 0)
+  placed = Placement(exact, shift)
+  if not touches(placed.circle(), corner(view) * F64(1).ldexp(-shift)) { return none }
+  if shift == 0 { Sighting.placed(placed) } else { Sighting.huge(to_pixels) }
+}
+
+fn sight_whole(shape: Shape, view: View) -> Sighting? { sight(shape, view, view.to_pixels()) }
+
+fn sight_part(shape: Shape, view: View, outer: ExactAffine, part: Int) -> Sighting? {
+  sight(shape, view, outer.after(ExactAffine(shape.parts[part].map)).trimmed(lowest_bit))
+}
+
 pub type Search {
   pub readonly shape: read Shape,
   pub readonly view: read View,
@@ -89,49 +110,119 @@ pub fn Search.new(shape: Shape, view: View, max_steps: Size) -> Search {
 // Returns the largest regions that floats can place, in the order of their ancestries.
 pub fn Search.roots(edit self) -> List<Region> fails SearchProblem {
   claim if succeeds {
-    every root in result { root.lineage.is_of(@shape) }
+    every root in result { root.is_true(@shape, @view) }
   }
 
-  onto_bounds = placement.onto(@shape.bounds)
-  var roots = List<Region>()
-  var pending: List<(ExactAffine, Lineage)> = [(@view.to_pixels(), Lineage {})]
-  while pending.pop() is some((to_pixels, lineage)) {
-    invariant every root in roots { root.lineage.is_of(@shape) }
-    invariant every waiting in pending { waiting.1.is_of(@shape) }
+  claim if succeeds {
+    every path: List<Int> {
+      if shown_circle(@shape, @view, path) is not none { covers(result, path) }
+    }
+  }
 
-    exact = to_pixels.after(onto_bounds)
-    shift = max((exact.top_bit() else 0) - float_bits, 0)
-    placed = Placement(exact, shift)
-    if not touches(placed.circle(), @corner() * F64(1).ldexp(-shift)) { continue }
-    if shift == 0 {
-      roots.push(Region { placement: placed, circle: placed.circle(), lineage })
-      continue
+  var roots = List<Region>(), pending = List<(Sighting, Lineage)>()
+  if sight_whole(@shape, @view) is some(seen) { pending.push((seen, Lineage {})) }
+  prove every path: List<Int> {
+    if shown_circle(@shape, @view, path) is not none { awaits(pending, path) }
+  } by {
+    outer_copy_is_shown(@shape, @view, path, 0)
+  }
+
+  while pending.pop() is some((seen, lineage)) {
+    invariant every root in roots { root.is_true(@shape, @view) }
+    invariant every waiting in pending { is_waiting(@shape, @view, waiting.0, waiting.1) }
+    invariant every path: List<Int> {
+      if shown_circle(@shape, @view, path) is not none {
+        covers(roots, path) or awaits(pending, path)
+      }
     }
 
-    menu = @shape.menus[lineage.menu]
-    @spend(menu.parts.size)
-    for choice, part in reverse menu.parts {
-      inner = to_pixels.after(ExactAffine(@shape.parts[part].map)).trimmed(lowest_bit)
-      pending.push((inner, lineage.child(@shape, choice)))
+    match seen {
+      :placed(placed) => roots.push(Region { placement: placed, circle: placed.circle(), lineage })
+      :huge(to_pixels) => @split_huge(to_pixels, lineage, edit pending)
     }
   }
 
   roots
 }
 
+// Does what `split` does, for a copy that's too large for floats.
+fn Search.split_huge(
+  edit self,
+  to_pixels: ExactAffine,
+  lineage: Lineage,
+  edit found: List<(Sighting, Lineage)>,
+) fails SearchProblem {
+  spec outer = lineage.path()
+  spec kept = (old found).size
+
+  proved require is_waiting(@shape, @view, :huge(to_pixels), lineage)
+  claim found.size >= kept and identical(found[..kept], old found)
+  claim every i in kept..found.size { is_waiting(@shape, @view, found[i].0, found[i].1) }
+  claim if succeeds {
+    every path: List<Int> {
+      if shown_circle(@shape, @view, path) is not none and outer.is_prefix_of(path) {
+        awaits(found, path)
+      }
+    }
+  }
+
+  menu = @shape.menus[lineage.menu]
+  @spend(menu.parts.size)
+  proof menu_extends_path(@shape, outer, lineage.menu)
+  for choice, part in reverse menu.parts {
+    invariant found.size >= kept and identical(found[..kept], old found)
+    invariant every i in kept..found.size { is_waiting(@shape, @view, found[i].0, found[i].1) }
+    invariant every done in menu.parts[choice..] {
+      sighting(@shape, @view, outer + [done]) is none
+        or any inner in found { inner.1.path() == outer + [done] }
+    }
+
+    if sight_part(@shape, @view, to_pixels, part) is some(seen) {
+      found.push((seen, lineage.child(@shape, choice)))
+    }
+  }
+
+  prove every path: List<Int> {
+    if shown_circle(@shape, @view, path) is not none and outer.is_prefix_of(path) {
+      awaits(found, path)
+    }
+  } by {
+    next_part_is_shown(@shape, @view, lineage, path)
+  }
+}
+
 // Pushes each copy in the region that touches the window, from the last part to the first.
 pub fn Search.split(edit self, region: Region, edit found: List<Region>) fails SearchProblem {
-  proved require region.lineage.is_of(@shape)
-  claim if every other in old found { other.lineage.is_of(@shape) } {
-    every other in found { other.lineage.is_of(@shape) }
+  spec outer = region.lineage.path()
+  spec kept = (old found).size
+
+  proved require region.is_true(@shape, @view)
+  claim found.size >= kept and identical(found[..kept], old found)
+  claim every i in kept..found.size { found[i].is_true(@shape, @view) }
+  claim if succeeds {
+    every path: List<Int> {
+      if shown_circle(@shape, @view, path) is not none
+          and outer.is_prefix_of(path)
+          and path != outer {
+        covers(found, path)
+      }
+    }
   }
 
   menu = @shape.menus[region.lineage.menu]
   @spend(menu.parts.size)
+  proof menu_extends_path(@shape, outer, region.lineage.menu)
   for choice, part in reverse menu.parts {
+    invariant found.size >= kept and identical(found[..kept], old found)
+    invariant every i in kept..found.size { found[i].is_true(@shape, @view) }
+    invariant every done in menu.parts[choice..] {
+      sighting(@shape, @view, outer + [done]) is none
+        or any inner in found { inner.lineage.path() == outer + [done] }
+    }
+
     placed = region.placement.inner(@shape.steps[part])
     circle = placed.circle()
-    if touches(circle, @corner()) {
+    if touches(circle, corner(@view)) {
       found.push(Region {
         placement: placed,
         circle,
@@ -139,9 +230,19 @@ pub fn Search.split(edit self, region: Region, edit found: List<Region>) fails S
       })
     }
   }
+
+  prove every path: List<Int> {
+    if shown_circle(@shape, @view, path) is not none
+        and outer.is_prefix_of(path)
+        and path != outer {
+      covers(found, path)
+    }
+  } by {
+    next_part_is_shown(@shape, @view, region.lineage, path)
+  }
 }
 
-fn Search.corner(self) -> Point { Point(F64(@view.width), F64(@view.height)) }
+fn corner(view: View) -> Point { Point(F64(view.width), F64(view.height)) }
 
 fn Search.spend(edit self, steps: Size) fails SearchProblem {
   if steps > @max_steps - @steps { fail :too_many_steps(@max_steps) }

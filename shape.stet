@@ -7,7 +7,9 @@ import ./exact { Exact, ExactAffine, ExactPoint }
 import ./geometry { Affine, Circle, Point }
 import ./lottery { Lottery }
 import ./placement
-import ./search { Lineage, Region, Search, SearchProblem, default_max_steps, path_of }
+import ./search {
+  Lineage, Region, Search, SearchProblem, covers, default_max_steps, path_of, shown_circle,
+}
 import ./view { Side, View }
 
 // One of the smaller copies.
@@ -129,6 +131,7 @@ pub type Shape {
   internal readonly menu_after: List<Int>,
 }
   claim every part in @parts { part.map.stretch() < 1.0 }
+  claim @steps.size == @parts.size
   claim is_index_of(@parts, @positions)
   claim are_menus_of(@parts, @menus, @menu_after)
 
