@@ -24,6 +24,12 @@ spec fn Piece.is_true(self, shape: Shape, view: View) -> Bool {
 // Whether the copy at the end of a path is this piece, or is inside it.
 spec fn Piece.holds(self, path: [Int]) -> Bool { @lineage.path().is_prefix_of(path) }
 
+spec fn are_in_order(pieces: [Piece]) -> Bool {
+  every j in 0..pieces.size {
+    every i in 0..j { precedes(pieces[i].lineage.path(), pieces[j].lineage.path()) }
+  }
+}
+
 // Whether a path leads to a copy that the window shows, and that's small enough to be a piece.
 spec fn is_wanted(shape: Shape, view: View, max_radius: F64, path: [Int]) -> Bool {
   shown_circle(shape, view, path) is some(circle) and circle.radius <= max_radius
@@ -84,6 +90,9 @@ pub fn Shape.pieces(
     }
   }
 
+  // They're in order, and none is repeated or is inside another.
+  claim if succeeds { are_in_order(result) }
+
   var walk = Walk(self, view, max_radius, max_steps), pieces = List<Piece>()
   while walk.next() is some(piece) {
     invariant every found in pieces {
@@ -95,6 +104,9 @@ pub fn Shape.pieces(
         walk.owes(path) or any found in pieces { found.holds(path) }
       }
     }
+
+    invariant are_in_order(pieces)
+    invariant every found in pieces { walk.is_past(found) }
 
     pieces.push(piece)
   }
@@ -150,6 +162,12 @@ type Walk {
 }
   claim @source.names == @search.shape.parts.map(part => part.name)
   claim every region in @pending { region.is_true(@search.shape, @search.view) }
+  claim pops_in_order(@pending)
+
+// Whether all that's left comes after the piece.
+spec fn Walk.is_past(self, piece: Piece) -> Bool {
+  every region in @pending { precedes(piece.lineage.path(), region.lineage.path()) }
+}
 
 // Whether a wanted copy is still to come.
 spec fn Walk.owes(self, path: [Int]) -> Bool {
@@ -190,7 +208,22 @@ fn Walk.next(edit self) -> Piece? fails SearchProblem {
     }
   }
 
+  claim if succeeds and result is some(piece) {
+    @is_past(piece) and every earlier: Piece {
+      if (old self).is_past(earlier) {
+        precedes(earlier.lineage.path(), piece.lineage.path()) and @is_past(earlier)
+      }
+    }
+  }
+
   while @pending.pop() is some(region) {
+    invariant pops_in_order(@pending)
+    invariant every earlier: Piece {
+      if (old self).is_past(earlier) {
+        every other in @pending { precedes(earlier.lineage.path(), other.lineage.path()) }
+      }
+    }
+
     invariant every other in @pending { other.is_true(@search.shape, @search.view) }
     invariant every path: List<Int> {
       if (old self).owes(path) { covers(@pending, path) }

@@ -119,6 +119,12 @@ pub fn Search.roots(edit self) -> List<Region> fails SearchProblem {
     }
   }
 
+  claim if succeeds {
+    every j in 0..result.size {
+      every i in 0..j { precedes(result[i].lineage.path(), result[j].lineage.path()) }
+    }
+  }
+
   var roots = List<Region>(), pending = List<(Sighting, Lineage)>()
   if sight_whole(@shape, @view) is some(seen) { pending.push((seen, Lineage {})) }
   prove every path: List<Int> {
@@ -134,6 +140,18 @@ pub fn Search.roots(edit self) -> List<Region> fails SearchProblem {
       if shown_circle(@shape, @view, path) is not none {
         covers(roots, path) or awaits(pending, path)
       }
+    }
+
+    invariant every j in 0..roots.size {
+      every i in 0..j { precedes(roots[i].lineage.path(), roots[j].lineage.path()) }
+    }
+
+    invariant every j in 0..pending.size {
+      every i in 0..j { precedes(pending[j].1.path(), pending[i].1.path()) }
+    }
+
+    invariant every root in roots {
+      every waiting in pending { precedes(root.lineage.path(), waiting.1.path()) }
     }
 
     match seen {
@@ -158,6 +176,11 @@ fn Search.split_huge(
   proved require is_waiting(@shape, @view, :huge(to_pixels), lineage)
   claim found.size >= kept and identical(found[..kept], old found)
   claim every i in kept..found.size { is_waiting(@shape, @view, found[i].0, found[i].1) }
+  claim every i in kept..found.size { outer.is_prefix_of(found[i].1.path()) }
+  claim every j in kept..found.size {
+    every i in kept..j { precedes(found[j].1.path(), found[i].1.path()) }
+  }
+
   claim if succeeds {
     every path: List<Int> {
       if shown_circle(@shape, @view, path) is not none and outer.is_prefix_of(path) {
@@ -172,9 +195,23 @@ fn Search.split_huge(
   for choice, part in reverse menu.parts {
     invariant found.size >= kept and identical(found[..kept], old found)
     invariant every i in kept..found.size { is_waiting(@shape, @view, found[i].0, found[i].1) }
+    invariant every i in kept..found.size {
+      any done in choice..menu.parts.size { found[i].1.path() == outer + [menu.parts[done]] }
+    }
+
+    invariant every j in kept..found.size {
+      every i in kept..j { precedes(found[j].1.path(), found[i].1.path()) }
+    }
+
     invariant every done in menu.parts[choice..] {
       sighting(@shape, @view, outer + [done]) is none
         or any inner in found { inner.1.path() == outer + [done] }
+    }
+
+    prove every done in choice + 1..menu.parts.size {
+      precedes(outer + [part], outer + [menu.parts[done]])
+    } by {
+      parts_are_in_order(outer, part, menu.parts[done])
     }
 
     if sight_part(@shape, @view, to_pixels, part) is some(seen) {
@@ -199,6 +236,11 @@ pub fn Search.split(edit self, region: Region, edit found: List<Region>) fails S
   proved require region.is_true(@shape, @view)
   claim found.size >= kept and identical(found[..kept], old found)
   claim every i in kept..found.size { found[i].is_true(@shape, @view) }
+  claim every i in kept..found.size { outer.is_prefix_of(found[i].lineage.path()) }
+  claim every j in kept..found.size {
+    every i in kept..j { precedes(found[j].lineage.path(), found[i].lineage.path()) }
+  }
+
   claim if succeeds {
     every path: List<Int> {
       if shown_circle(@shape, @view, path) is not none
@@ -215,9 +257,23 @@ pub fn Search.split(edit self, region: Region, edit found: List<Region>) fails S
   for choice, part in reverse menu.parts {
     invariant found.size >= kept and identical(found[..kept], old found)
     invariant every i in kept..found.size { found[i].is_true(@shape, @view) }
+    invariant every i in kept..found.size {
+      any done in choice..menu.parts.size { found[i].lineage.path() == outer + [menu.parts[done]] }
+    }
+
+    invariant every j in kept..found.size {
+      every i in kept..j { precedes(found[j].lineage.path(), found[i].lineage.path()) }
+    }
+
     invariant every done in menu.parts[choice..] {
       sighting(@shape, @view, outer + [done]) is none
         or any inner in found { inner.lineage.path() == outer + [done] }
+    }
+
+    prove every done in choice + 1..menu.parts.size {
+      precedes(outer + [part], outer + [menu.parts[done]])
+    } by {
+      parts_are_in_order(outer, part, menu.parts[done])
     }
 
     placed = region.placement.inner(@shape.steps[part])

@@ -43,6 +43,38 @@ pub spec fn covers(regions: [Region], path: [Int]) -> Bool {
   any region in regions { region.lineage.path().is_prefix_of(path) }
 }
 
+// Whether two paths part ways, and `a` has the earlier part where they do. So neither copy is
+// inside the other.
+pub spec fn precedes(a: [Int], b: [Int]) -> Bool {
+  opaque
+
+  any depth in 0..min(a.size, b.size) { a[..depth] == b[..depth] and a[depth] < b[depth] }
+}
+
+// Whether popping the regions gives them in the order of their paths.
+pub spec fn pops_in_order(regions: [Region]) -> Bool {
+  every j in 0..regions.size {
+    every i in 0..j {
+      precedes(regions[j].lineage.path(), regions[i].lineage.path())
+    }
+  }
+}
+
+proof fn inner_copy_keeps_order(outer: [Int], inner: [Int], other: [Int]) {
+  about outer.is_prefix_of(inner), precedes(outer, other)
+  claim if outer.is_prefix_of(inner) and precedes(outer, other) { precedes(inner, other) }
+}
+
+proof fn order_holds_for_inner_copy(outer: [Int], inner: [Int], other: [Int]) {
+  about outer.is_prefix_of(inner), precedes(other, outer)
+  claim if outer.is_prefix_of(inner) and precedes(other, outer) { precedes(other, inner) }
+}
+
+proof fn parts_are_in_order(outer: [Int], first: Int, second: Int) {
+  claim if first < second { precedes(outer + [first], outer + [second]) }
+  prove (outer + [first])[..outer.size] == (outer + [second])[..outer.size]
+}
+
 // The copies that hold a shown copy are allowed too, and aren't missed.
 proof fn outer_copy_is_shown(shape: Shape, view: View, path: [Int], depth: Int) {
   require shape.allows(path), sighting(shape, view, path) is not none, 0 <= depth <= path.size
