@@ -22,8 +22,17 @@ pub fn Shape.view(self, width: Side, height: Side) -> View {
 // that's a single point is shown at the scale of the whole shape.
 pub fn Shape.view_of(self, ancestry: [Text], width: Side, height: Side) -> View
     fails AncestryProblem {
+  claim succeeds == @has_ancestry(ancestry)
+
   var map = ExactAffine(Affine.scaling(1.0)), menu = whole_menu
   for depth, name in ancestry {
+    invariant @has_ancestry(ancestry[..depth])
+    invariant if depth == 0 {
+      menu == whole_menu
+    } else {
+      @positions.get(ancestry[depth - 1]) is some(last) and menu == @menu_after[last]
+    }
+
     part = @positions.get(name) else fail :unknown_part(name)
     if not @menus[menu].parts.has(part) { fail :may_not_follow(ancestry[depth - 1], name) }
     map = map.after(ExactAffine(@parts[part].map))

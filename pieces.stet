@@ -125,17 +125,7 @@ pub proof fn ancestries_obey_restrictions(
   claim if shape.pieces(view, max_radius, max_steps) returns pieces
       and at < pieces.size
       and pieces[at].ancestry() returns names {
-    names.size == pieces[at].depth()
-      and (every name in names {
-        any part in shape.parts { part.name == name }
-      })
-      and every i in 1..names.size {
-        every part in shape.parts {
-          if part.name == names[i - 1] and part.followed_by is some(allowed) {
-            allowed.has(names[i])
-          }
-        }
-      }
+    names.size == pieces[at].depth() and shape.has_ancestry(names)
   }
 }
 

@@ -136,6 +136,18 @@ pub type Shape {
   claim is_index_of(@parts, @positions)
   claim are_menus_of(@parts, @menus, @menu_after)
 
+// Whether each name is that of a part, and none follows one that forbids it.
+spec fn Shape.has_ancestry(self, names: [Text]) -> Bool {
+  (every name in names {
+    any part in @parts { part.name == name }
+  })
+    and every i in 1..names.size {
+      every part in @parts {
+        if part.name == names[i - 1] and part.followed_by is some(allowed) { allowed.has(names[i]) }
+      }
+    }
+}
+
 // A path is an ancestry, with each part given by its position. This says whether the restrictions
 // allow one.
 internal spec fn Shape.allows(self, path: [Int]) -> Bool {
