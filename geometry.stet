@@ -1,5 +1,7 @@
 // Points, circles and affine maps, in floats.
 
+part proofs/stretch
+
 // Bounds the relative error of a short formula. It allows for 32 roundings, and no formula that
 // relies on it has half as many.
 pub const rounding = 16.0 * F64.epsilon()
@@ -87,4 +89,74 @@ fn quick_length(x: F64, y: F64) -> F64 { (x * x + y * y).sqrt() }
 internal fn Affine.fixed_point(self) -> Point {
   determinant = (1.0 - @xx) * (1.0 - @yy) - @xy * @yx
   Point((1.0 - @yy) * @dx + @xy * @dy, @yx * @dx + (1.0 - @xx) * @dy) / determinant
+}
+
+// The squared length of a line that goes `x` across and `y` up.
+pub spec fn square(x: F64, y: F64) -> F64 { x * x + y * y }
+
+// No line is lengthened by more than the stretch, apart from rounding in the 15th digit. The
+// lengths here are squared.
+pub proof fn stretch_bounds_every_line(map: Affine, x: F64, y: F64) {
+  spec image = square(map.xx * x + map.xy * y, map.yx * x + map.yy * y)
+
+  require map.xx.abs() <= 2.0, map.xy.abs() <= 2.0, map.yx.abs() <= 2.0, map.yy.abs() <= 2.0
+  require x.abs() <= 1.0, y.abs() <= 1.0
+
+  claim image <= map.stretch() * map.stretch() * square(x, y) * (1.0 + 1e-14) + 1e-18
+
+  spec a = map.xx + map.yy
+  spec b = map.yx - map.xy
+  spec c = map.xx - map.yy
+  spec d = map.yx + map.xy
+  spec turned = Point { x: a * x - b * y, y: b * x + a * y }
+  spec mirrored = Point { x: c * x + d * y, y: d * x - c * y }
+  spec dot = turned.x * mirrored.x + turned.y * mirrored.y
+  rotation_scales_lengths(a, b, x, y)
+  reflection_scales_lengths(c, d, x, y)
+  cauchy_schwarz(turned.x, turned.y, mirrored.x, mirrored.y)
+  dot_is_bounded(
+    dot,
+    square(turned.x, turned.y),
+    square(mirrored.x, mirrored.y),
+    quick_length(a, b),
+    quick_length(c, d),
+    square(x, y),
+  )
+  image_splits_in_two(map.xx, map.xy, map.yx, map.yy, x, y)
+  sizes_add_up(
+    image,
+    square(a, b),
+    square(c, d),
+    dot,
+    quick_length(a, b),
+    quick_length(c, d),
+    square(x, y),
+  )
+}
+
+// So `stretch_bounds_every_line` covers every map whose stretch is below 1.
+pub proof fn small_stretch_bounds_entries(map: Affine) {
+  require map.stretch() < 1.0
+  claim map.xx.abs() <= 2.0 and map.xy.abs() <= 2.0 and map.yx.abs() <= 2.0 and map.yy.abs() <= 2.0
+}
+
+// Not even the last digit is lost for a scaled rotation or reflection, where every line is a worst
+// case. The margin is more than this claim's own rounding.
+pub proof fn stretch_bounds_a_similarity(map: Affine) {
+  require map.xx.abs() <= 2.0, map.yx.abs() <= 2.0
+  require (map.yy == map.xx and map.xy == -map.yx) or (map.yy == -map.xx and map.xy == map.yx)
+
+  claim if map.stretch() < 1.0 { square(map.xx, map.yx) < 1.0 - 1e-15 }
+
+  if map.stretch() < 1.0 {
+    sizes_are_short(
+      quick_length(map.xx + map.yy, map.yx - map.xy),
+      quick_length(map.xx - map.yy, map.yx + map.xy),
+    )
+    if map.yy == map.xx and map.xy == -map.yx {
+      half_is_short(map.xx + map.yy, map.yx - map.xy, map.xx, map.yx)
+    } else {
+      half_is_short(map.xx - map.yy, map.yx + map.xy, map.xx, map.yx)
+    }
+  }
 }

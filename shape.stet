@@ -4,7 +4,7 @@ part framing, pieces
 
 import ./bounds
 import ./exact { Exact, ExactAffine, ExactPoint }
-import ./geometry { Affine, Circle, Point }
+import ./geometry { Affine, Circle, Point, square }
 import ./lottery { Lottery }
 import ./placement
 import ./search {
@@ -200,6 +200,20 @@ pub fn Shape.new(take parts: List<Part>) -> Shape fails ShapeProblem {
   circle = bounds.enclosing_circle(parts.map(part => part.map)) else fail :too_large
   steps = parts.map(part => placement.step(part.map, circle))
   Shape { parts, bounds: circle, positions, steps, menus, menu_after }
+}
+
+// No part of a shape lengthens any line, apart from rounding in the 15th digit. The lengths here
+// are squared, and a line in any direction can be scaled to meet the `require`.
+pub proof fn no_part_lengthens_a_line(shape: Shape, at: Size, x: F64, y: F64) {
+  require at < shape.parts.size, x.abs() <= 1.0, y.abs() <= 1.0, square(x, y) >= 0.5
+
+  spec map = shape.parts[at].map
+
+  claim square(map.xx * x + map.xy * y, map.yx * x + map.yy * y) <= square(x, y) * (1.0 + 1.1e-14)
+
+  geometry.small_stretch_bounds_entries(map)
+  geometry.stretch_bounds_every_line(map, x, y)
+  prove 0.0 <= map.stretch() * map.stretch() <= 1.0
 }
 
 fn index_by_name(parts: [Part]) -> Map<Text, Int> {
