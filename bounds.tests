@@ -20,6 +20,12 @@ test "that holds at any size and distance, and for a map that barely shrinks" {
   ])
 }
 
+test "that holds for parts that are single points, whose stretch leaves no margin" (
+  corners: [(i16, i16); 3],
+) {
+  expect_enclosed(corners.map(((x, y)) => Affine { dx: F64(x) / 7.0, dy: F64(y) / 7.0 }))
+}
+
 test "the circle is close to the smallest" {
   corners = [Point(0, 0), Point(8, 0), Point(0, 6)]
   gasket = enclosing_circle(corners.map(corner => Affine.scaling(0.5, toward: corner)))

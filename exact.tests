@@ -1,3 +1,5 @@
+import ./model { with_one_number }
+
 test "every float is held exactly" (x: F64) {
   if x.is_finite() { expect Exact(x).ratio(Exact(1.0)) == x }
 }
@@ -23,4 +25,8 @@ test "trimming drops only the low bits" {
   expect Exact(5.75).trimmed(-1).to_float(0) == 5.5
   expect Exact(-5.75).trimmed(-1).to_float(0) == -6.0
   expect Exact(5.75).trimmed(-9).to_float(0) == 5.75
+}
+
+test "a map's top bit is that of its largest number, whichever that is" {
+  expect ExactAffine(with_one_number(each(0..6), each(5.0, -4.0))).top_bit() == 3
 }

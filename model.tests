@@ -81,6 +81,13 @@ fn root_above(square: Fraction) -> Fraction {
   Fraction { top: root.to_integer().add_int(1), places }
 }
 
+// Returns what's left of `map` when `other` is taken from it, number by number.
+pub fn difference(map: Matrix, other: Matrix) -> Matrix {
+  Matrix {
+    rows: List.filled_by(2, y => List.filled_by(3, x => sub(map.rows[y][x], other.rows[y][x]))),
+  }
+}
+
 pub data Drawn { xx: i8, xy: i8, yx: i8, yy: i8, dx: i8, dy: i8 }
 
 // Turns generated numbers into a map that stretches by at most 0.6.
@@ -90,6 +97,12 @@ pub fn Drawn.map(self) -> Affine {
 }
 
 pub type Drawing = List<Drawn> where 1 <= it.size <= 4
+
+// Returns a map whose numbers are all zero, apart from one of the six.
+pub fn with_one_number(at: Int, number: F64) -> Affine {
+  n = List.filled_by(6, i => if i == at { number } else { 0.0 })
+  Affine { xx: n[0], xy: n[1], yx: n[2], yy: n[3], dx: n[4], dy: n[5] }
+}
 
 pub const fern_maps: List<Affine> = [
   Affine { yy: 0.16 },

@@ -1,4 +1,4 @@
-import ./model { Drawing }
+import ./model { Drawing, with_one_number }
 
 test "after any steps, the circle holds the true one and is barely larger" (
   drawing: Drawing,
@@ -21,6 +21,35 @@ test "after any steps, the circle holds the true one and is barely larger" (
   }
 
   expect placement.error < 100.0 * first_error
+}
+
+// Checks what `Placement.error` promises, which a circle's own margin could hide.
+fn expect_error_covers(placement: Placement, truth: model.Matrix) {
+  allowed = Circle { center: Point(0, 0), radius: placement.error }
+  expect model.holds(allowed, model.difference(model.matrix(placement.map), truth))
+}
+
+test "the error covers the rounding of each of a map's numbers" {
+  map = with_one_number(each(0..6), 1e6 / 3.0)
+  tenth = Affine.scaling(0.1)
+  placement = Placement(ExactAffine(tenth).after(ExactAffine(map)), 0)
+  expect_error_covers(placement, model.product(model.matrix(tenth), model.matrix(map)))
+}
+
+test "a step adds enough error even when its products cancel" {
+  map = Affine { xx: 1e6 / 3.0, xy: 1e6 / 7.0 }
+  step = Affine { xx: 0.3, yx: -0.7, dx: 0.03, dy: -0.07 }
+  placement = Placement { map, error: 0.0 }.inner(step)
+  expect_error_covers(placement, model.product(model.matrix(map), model.matrix(step)))
+}
+
+test "the error covers what trimming drops" {
+  tiny = Affine.scaling(F64(1).ldexp(-601))
+  enclosing = Circle { center: Point(0, 0), radius: F64.max_value() }
+  trimmed = ExactAffine(tiny).after(ExactAffine(tiny)).trimmed(lowest_bit)
+  truth =
+    model.product(model.matrix(tiny), model.product(model.matrix(tiny), model.onto(enclosing)))
+  expect_error_covers(Placement(trimmed.after(onto(enclosing)), 0), truth)
 }
 
 test "the circle holds the true one when step after step rounds the same way" {
