@@ -9,6 +9,10 @@ test "a map can be built by scaling, turning and moving" {
   expect (map.apply(Point(2, 4)) - Point(8, 21)).length() < 1e-14
 }
 
+test "whole turns cost no accuracy" {
+  expect Affine.scaling(0.5).turned(360e12 + 40.0) == Affine.scaling(0.5).turned(40)
+}
+
 test "a composed map applies the first map first" (outer: [i8; 6], inner: [i8; 6]) {
   point = Point(3, -7)
   in_turn = small_map(outer).apply(small_map(inner).apply(point))

@@ -1,5 +1,5 @@
 import ./geometry { Point }
-import ./model { Drawn }
+import ./model { Drawn, with_one_number }
 
 fn half(name: Str, followed_by: List<Text>? = none) -> Part {
   Part { name, map: Affine.scaling(0.5), followed_by }
@@ -58,6 +58,11 @@ test "other mistakes are refused" {
   expect Shape([Part { name: "a", map }]) fails :not_finite("a")
 }
 
+test "any of a map's numbers is refused if it isn't finite" {
+  map = with_one_number(each(0..6), each(F64.nan(), -F64.infinity()))
+  expect Shape([half("a"), Part { name: "b", map }]) fails :not_finite("b")
+}
+
 test "a weight has to be finite and above zero" {
   weight = each(0.0, -1.0, F64.nan(), F64.infinity())
   expect Shape([half("a"), Part { ..half("b"), weight }]) fails :bad_weight("b")
@@ -73,6 +78,11 @@ test "a weight is the map's area unless it's given, and a flat map has some too"
   for i, expected in [0.4, 0.04, 0.0, 0.56] {
     expect shape.menus[whole_menu].log_chances[i].exp().is_near(expected, 1e-12)
   }
+}
+
+test "turning a map doesn't change its weight" {
+  shape = Shape([half("a"), Part { name: "b", map: Affine.scaling(0.5).turned(40) }])
+  expect shape.menus[whole_menu].log_chances[1].exp().is_near(0.5, 1e-12)
 }
 
 test "a refusal's message has the name" {

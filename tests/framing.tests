@@ -27,6 +27,12 @@ test "the whole shape fits its view, at any size and distance" {
   expect_framed(shape, shape.view(64, 48), [])
 }
 
+test "a tall view is fitted by its width" {
+  [whole] = fern().pieces(fern().view(48, 64), 24.001) else panic("it isn't one piece")
+  expect (whole.circle.center - Point(24, 32)).length() < 1e-4
+  expect whole.circle.radius.is_near(24.0, 1e-4)
+}
+
 test "a piece fits its view, however deep it is" {
   ancestry = wandering(["rest", "rest", "rest", "left", "right"], each(1, 30, 120))
   expect_framed(fern(), fern().view_of(ancestry, 64, 48), ancestry)

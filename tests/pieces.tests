@@ -1,4 +1,4 @@
-import fractal { Affine, Part, Piece, Point, Shape, View }
+import fractal { Affine, Part, Piece, Point, Shape, Side, View }
 import random
 import ../model { Matrix }
 import ./samples { Sketches, fern, gasket, quarters, sketched }
@@ -10,9 +10,9 @@ const height = 48
 type Window { view: View, to_pixels: Matrix }
 
 // Each zoom is about the middle.
-fn window(center: Point, span: F64, zooms: [F64] = []) -> Window {
+fn window(center: Point, span: F64, zooms: [F64] = [], rows: Side = height) -> Window {
   scale = F64(width) / span
-  var view = View(center, span, width, height)
+  var view = View(center, span, width, rows)
   var to_pixels = model.product(
     model.matrix(Affine { xx: scale, yy: -scale }),
     model.matrix(Affine.scaling(1.0).moved(-center)),
@@ -22,7 +22,7 @@ fn window(center: Point, span: F64, zooms: [F64] = []) -> Window {
     to_pixels = model.product(model.matrix(Affine.scaling(zoom)), to_pixels)
   }
 
-  to_middle = Affine.scaling(1.0).moved(Point(F64(width), F64(height)) / 2)
+  to_middle = Affine.scaling(1.0).moved(Point(F64(width), F64(rows)) / 2)
   Window { view, to_pixels: model.product(model.matrix(to_middle), to_pixels) }
 }
 
@@ -39,12 +39,12 @@ fn expect_as_model(shape: Shape, seen: Window, max_radius: F64, blind_depth: Int
   while pending.pop() is some((ancestry, map, allowed)) {
     placed = model.product(map, model.onto(shape.bounds))
     if met < pieces.size and labels[met] == ancestry {
-      expect_piece(pieces[met], placed, max_radius)
+      expect_piece(pieces[met], placed, seen.view, max_radius)
       met += 1
       continue
     }
 
-    if model.reaches(placed, width, height) {
+    if model.reaches(placed, seen.view.width, seen.view.height) {
       expect not model.stretches_less(placed, surely_small)
     } else if ancestry.size >= blind_depth and not is_inside(labels.get(met) else [], ancestry) {
       continue
@@ -64,7 +64,7 @@ fn is_inside(label: [Text], ancestry: [Text]) -> Bool {
   label.first_items(ancestry.size) == ancestry
 }
 
-fn expect_piece(piece: Piece, placed: Matrix, max_radius: F64) {
+fn expect_piece(piece: Piece, placed: Matrix, view: View, max_radius: F64) {
   expect piece.circle.radius <= max_radius
   expect model.holds(piece.circle, placed)
   expect not model.stretches_less(
@@ -73,8 +73,8 @@ fn expect_piece(piece: Piece, placed: Matrix, max_radius: F64) {
   )
   expect model.reaches(
     model.onto(fractal.Circle { ..piece.circle, radius: piece.circle.radius + 1e-9 }),
-    width,
-    height,
+    view.width,
+    view.height,
   )
   expect piece.depth() == piece.ancestry().size
 }
@@ -147,6 +147,12 @@ test "where four copies meet, those that may go on toward the corner come in ord
   expect starts == ["0" + "3".repeat(54), "2" + "1".repeat(54), "3" + "0".repeat(54)]
 }
 
+test "so are those in a window that's taller than it's wide" {
+  span = F64(1).ldexp(each(-3, -55))
+  shape = quarters(["013", "0123", "12", "023"])
+  expect_as_model(shape, window(Point(0.5, 0.5), span, rows: 200), 24.0)
+}
+
 test "so are those in a deep zoom into a shape of any size" {
   size = F64(1).ldexp(each(-400, 200, 1020))
   shape = Shape(turning().parts.map(part => Part {
@@ -176,6 +182,36 @@ test "pieces are labeled from the outside in, and can place the shape's points" 
   expect pieces[5].ancestry() == ["right", "top"]
   expect (pieces[5].place(Point(0, 0)) - Point(32, 48)).length() < 1e-9
   expect (pieces[5].place(Point(1, 0)) - Point(48, 48)).length() < 1e-9
+}
+
+test "a piece places a point where its ancestry's maps take it" (sketches: Sketches, x: i8, y: i8) {
+  shape = sketched(sketches)
+  view = View(shape.bounds.center, 2.0 * max(shape.bounds.radius, 1.0), width, height)
+  point = shape.bounds.center + Point(F64(x), F64(y)) * shape.bounds.radius / 100.0
+  for piece in shape.pieces(view, 8.0) {
+    var mapped = point
+    for name in reverse piece.ancestry() {
+      part = shape.parts.first_where(part => part.name == name) else panic("{name} isn't a part")
+      mapped = part.map.apply(mapped)
+    }
+
+    expect view.pixel_of(mapped) is some(pixel) and (piece.place(point) - pixel).length() < 1e-9
+  }
+}
+
+test "a shape's circle holds each of its copies of that circle" (sketches: Sketches) {
+  shape = sketched(sketches)
+  for part in shape.parts {
+    expect model.holds(
+      shape.bounds,
+      model.product(model.matrix(part.map), model.onto(shape.bounds)),
+    )
+  }
+}
+
+test "pieces can be as small as rounding allows" {
+  shape = Shape([Part { name: "dot", map: Affine.scaling(0.5) }])
+  expect shape.pieces(shape.view(width, height), 1e-10).size == 1
 }
 
 test "a part holds only those that may follow it" {

@@ -46,6 +46,20 @@ test "densities follow the weights and restrictions, in the whole shape or a win
   }
 }
 
+test "so do those in a window so wide that samples are only aimed at the whole shape" {
+  // The restricted parts' points then move only when they're given a turn.
+  followers: [Str; 4] = each(["0123", "0123", "0123", "012"], ["123", "023", "013", "012"])
+  sampler = sampled(quarters(followers), View(Point(0.5, 0.5), 2.0, 16, 16), 100_000)
+  expect sampler.log_share() == 0.0 and sampler.grid.outside == 0
+  for y in 0..8 {
+    for x in 0..8 {
+      expected = 100_000.0 * cell_share(followers, 3, x, y)
+      expect F64(sampler.grid.count_at(4 + x, 4 + y))
+        .is_near(expected, 6.0 * expected.sqrt() + 10.0)
+    }
+  }
+}
+
 test "so do those where large copies meet, in a deep zoom" {
   // Two of the four copies around the middle may go on toward it, and they're about as heavy.
   followers: [Str; 4] = ["23", "01", "012", "13"]
