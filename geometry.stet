@@ -149,10 +149,6 @@ pub proof fn stretch_bounds_a_similarity(map: Affine) {
   claim if map.stretch() < 1.0 { square(map.xx, map.yx) < 1.0 - 1e-15 }
 
   if map.stretch() < 1.0 {
-    sizes_are_short(
-      quick_length(map.xx + map.yy, map.yx - map.xy),
-      quick_length(map.xx - map.yy, map.yx + map.xy),
-    )
     if map.yy == map.xx and map.xy == -map.yx {
       half_is_short(map.xx + map.yy, map.yx - map.xy, map.xx, map.yx)
     } else {

@@ -95,17 +95,12 @@ pub fn Shape.pieces(
 
   var walk = Walk(self, view, max_radius, max_steps), pieces = List<Piece>()
   while walk.next() is some(piece) {
-    invariant every found in pieces {
-      found.is_true(self, view) and found.circle.radius <= max_radius
-    }
-
     invariant every path: List<Int> {
       if is_wanted(self, view, max_radius, path) {
         walk.owes(path) or any found in pieces { found.holds(path) }
       }
     }
 
-    invariant are_in_order(pieces)
     invariant every found in pieces { walk.is_past(found) }
 
     pieces.push(piece)
@@ -207,16 +202,10 @@ fn Walk.next(edit self) -> Piece? fails SearchProblem {
   }
 
   while @pending.pop() is some(region) {
-    invariant pops_in_order(@pending)
     invariant every earlier: Piece {
       if (old self).is_past(earlier) {
         every other in @pending { precedes(earlier.lineage.path(), other.lineage.path()) }
       }
-    }
-
-    invariant every other in @pending { other.is_true(@search.shape, @search.view) }
-    invariant every path: List<Int> {
-      if (old self).owes(path) { covers(@pending, path) }
     }
 
     if region.circle.radius <= @max_radius {

@@ -141,11 +141,6 @@ fn tightened(shape: Shape, view: View, take roots: List<Region>) -> List<Region>
     } else {
       copies.clear()
       search.split(region, edit copies)
-      prove every path: List<Int> {
-        if is_inside(shape, view, path) and region.lineage.path().is_prefix_of(path) {
-          covers(copies, path)
-        }
-      }
 
       spec others = loose.items()
       for done, inner in copies {

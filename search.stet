@@ -64,7 +64,6 @@ fn Lineage.child(self, shape: Shape, choice: Int) -> Lineage {
   proved require @is_of(shape)
   claim result.is_of(shape) and result.path() == @path() + [shape.menus[@menu].parts[choice]]
 
-  proof menu_extends_path(shape, @path(), @menu)
   menu = shape.menus[@menu]
   part = menu.parts[choice]
   Lineage {

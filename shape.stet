@@ -213,7 +213,6 @@ pub proof fn no_part_lengthens_a_line(shape: Shape, at: Size, x: F64, y: F64) {
 
   geometry.small_stretch_bounds_entries(map)
   geometry.stretch_bounds_every_line(map, x, y)
-  prove 0.0 <= map.stretch() * map.stretch() <= 1.0
 }
 
 fn index_by_name(parts: [Part]) -> Map<Text, Int> {
@@ -222,8 +221,6 @@ fn index_by_name(parts: [Part]) -> Map<Text, Int> {
 
   var positions = Map<Text, Int>()
   for i, part in parts {
-    invariant is_index_of(parts[..i], positions)
-
     if positions.has(part.name) { fail ShapeProblem.repeated_name(part.name) }
     positions[part.name] = i
   }

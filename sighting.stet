@@ -72,7 +72,6 @@ proof fn order_holds_for_inner_copy(outer: [Int], inner: [Int], other: [Int]) {
 
 proof fn parts_are_in_order(outer: [Int], first: Int, second: Int) {
   claim if first < second { precedes(outer + [first], outer + [second]) }
-  prove (outer + [first])[..outer.size] == (outer + [second])[..outer.size]
 }
 
 // The copies that hold a shown copy are allowed too, and aren't missed.
@@ -98,9 +97,7 @@ proof fn next_part_is_shown(shape: Shape, view: View, outer: Lineage, path: [Int
   claim shape.menus[outer.menu].parts.has(path[depth])
   claim sighting(shape, view, outer.path() + [path[depth]]) is not none
 
-  menu_extends_path(shape, outer.path(), outer.menu)
   outer_copy_is_shown(shape, view, path, depth + 1)
-  prove path[..depth + 1] == outer.path() + [path[depth]]
 }
 
 spec fn is_waiting(shape: Shape, view: View, seen: Sighting, lineage: Lineage) -> Bool {

@@ -17,10 +17,6 @@ proof fn rotation_scales_lengths(a: F64, b: F64, x: F64, y: F64) {
   claim square(a, b) <= size * size * (1.0 + 8.0 * ulp) + 1e-44
   claim square(a * x - b * y, b * x + a * y)
     <= size * size * square(x, y) * (1.0 + 32.0 * ulp) + 1e-42
-
-  prove square(a, b) <= size * size * (1.0 + 8.0 * ulp) + 1e-44
-  prove square(a * x - b * y, b * x + a * y)
-    <= square(a, b) * square(x, y) * (1.0 + 16.0 * ulp) + 1e-44
 }
 
 proof fn reflection_scales_lengths(c: F64, d: F64, x: F64, y: F64) {
@@ -32,10 +28,6 @@ proof fn reflection_scales_lengths(c: F64, d: F64, x: F64, y: F64) {
   claim square(c, d) <= size * size * (1.0 + 8.0 * ulp) + 1e-44
   claim square(c * x + d * y, d * x - c * y)
     <= size * size * square(x, y) * (1.0 + 32.0 * ulp) + 1e-42
-
-  prove square(c, d) <= size * size * (1.0 + 8.0 * ulp) + 1e-44
-  prove square(c * x + d * y, d * x - c * y)
-    <= square(c, d) * square(x, y) * (1.0 + 16.0 * ulp) + 1e-44
 }
 
 proof fn cauchy_schwarz(a: F64, b: F64, x: F64, y: F64) {
@@ -52,9 +44,6 @@ proof fn dot_is_bounded(dot: F64, p: F64, q: F64, r: F64, f: F64, n: F64) {
   require dot * dot <= p * q * (1.0 + 14.0 * ulp) + 1e-42
 
   claim dot <= r * f * n * (1.0 + 60.0 * ulp) + 1e-19
-
-  prove p * q <= (r * r * n * (1.0 + 32.0 * ulp) + 1e-42) * (f * f * n * (1.0 + 32.0 * ulp) + 1e-42)
-  prove dot * dot <= (r * f * n) * (r * f * n) * (1.0 + 104.0 * ulp) + 1e-39
 
   roots_keep_order(dot, r * f * n)
 }
@@ -98,19 +87,10 @@ proof fn sizes_add_up(image: F64, p: F64, q: F64, dot: F64, r: F64, f: F64, n: F
 
   claim image <= stretch * stretch * n * (1.0 + 1e-14) + 1e-18
 
-  squares_add_up(p, q, r, f, n)
   spec squares = (r * r + f * f) * n * (1.0 + 124.0 * ulp) + 1e-40
   spec cross = r * f * n * (1.0 + 60.0 * ulp) + 1e-19
   sums_keep_order((p + q) * n * (1.0 + 100.0 * ulp), dot, squares, cross)
   square_of_sum(image, r, f, n)
-}
-
-proof fn squares_add_up(p: F64, q: F64, r: F64, f: F64, n: F64) {
-  require 0.0 <= r <= 6.0, 0.0 <= f <= 6.0, 0.0 <= n <= 2.0
-  require 0.0 <= p <= r * r * (1.0 + 8.0 * ulp) + 1e-44,
-    0.0 <= q <= f * f * (1.0 + 8.0 * ulp) + 1e-44
-
-  claim (p + q) * n * (1.0 + 100.0 * ulp) <= (r * r + f * f) * n * (1.0 + 124.0 * ulp) + 1e-40
 }
 
 proof fn sums_keep_order(a: F64, b: F64, x: F64, y: F64) {
@@ -129,11 +109,6 @@ proof fn square_of_sum(image: F64, r: F64, f: F64, n: F64) {
   claim image <= stretch * stretch * n * (1.0 + 1e-14) + 1e-18
 }
 
-proof fn sizes_are_short(r: F64, f: F64) {
-  require 0.0 <= r <= 6.0, 0.0 <= f <= 6.0, rounded_up((r + f) / 2.0) + underflow < 1.0
-  claim r <= 2.0 - 5e-15 and f <= 2.0 - 5e-15
-}
-
 proof fn half_is_short(a: F64, b: F64, x: F64, y: F64) {
   require x.abs() <= 2.0, y.abs() <= 2.0, a.abs() <= 4.0, b.abs() <= 4.0
   require x.abs() <= a.abs() * (0.5 + 2.0 * ulp) + 1e-40,
@@ -141,7 +116,4 @@ proof fn half_is_short(a: F64, b: F64, x: F64, y: F64) {
   require quick_length(a, b) <= 2.0 - 5e-15
 
   claim square(x, y) < 1.0 - 1e-15
-
-  rotation_scales_lengths(a, b, 0.0, 0.0)
-  prove square(a, b) <= 4.0 - 1.2e-14
 }
