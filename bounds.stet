@@ -11,6 +11,7 @@ import ./geometry { Affine, Circle, Point, rounded_up, underflow }
 // Returns a circle that each map takes into itself, or none if floats can't hold one.
 pub fn enclosing_circle(maps: [Affine]) -> Circle? {
   require maps.size > 0, maps.all(map => map.is_finite() and map.stretch() < 1.0)
+  claim if result is some(circle) { circle.center.is_finite() and circle.radius.is_finite() }
 
   center = good_center(maps)
   if not center.is_finite() { return none }

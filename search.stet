@@ -6,7 +6,7 @@
 // A region that's far larger than the window has to be placed exactly, since the window sees only
 // its last digits. From there down, floats are enough, so depth only costs in proportion to itself.
 
-part sighting
+part sighting, proofs/search
 
 import ./exact { ExactAffine }
 import ./geometry { Affine, Circle, Point }
@@ -89,6 +89,8 @@ fn sight(shape: Shape, view: View, take to_pixels: ExactAffine) -> Sighting? {
   if shift == 0 { Sighting.placed(placed) } else { Sighting.huge(to_pixels) }
 }
 
+// These two are the only ways in to exact arithmetic for `sighting`, since a proof can only name a
+// call that might not return if its result is optional.
 fn sight_whole(shape: Shape, view: View) -> Sighting? { sight(shape, view, view.to_pixels()) }
 
 fn sight_part(shape: Shape, view: View, outer: ExactAffine, part: Int) -> Sighting? {
@@ -108,13 +110,14 @@ pub fn Search.new(shape: Shape, view: View, max_steps: Size) -> Search {
 
 // Returns the largest regions that floats can place, in the order of their ancestries.
 pub fn Search.roots(edit self) -> List<Region> fails SearchProblem {
+  // They're real, they hold every copy that's shown, and they're in order.
   claim if succeeds {
     every root in result { root.is_true(@shape, @view) }
   }
 
   claim if succeeds {
     every path: List<Int> {
-      if shown_circle(@shape, @view, path) is not none { covers(result, path) }
+      if is_shown(@shape, @view, path) { covers(result, path) }
     }
   }
 
@@ -127,7 +130,7 @@ pub fn Search.roots(edit self) -> List<Region> fails SearchProblem {
   var roots = List<Region>(), pending = List<(Sighting, Lineage)>()
   if sight_whole(@shape, @view) is some(seen) { pending.push((seen, Lineage {})) }
   prove every path: List<Int> {
-    if shown_circle(@shape, @view, path) is not none { awaits(pending, path) }
+    if is_shown(@shape, @view, path) { awaits(pending, path) }
   } by {
     outer_copy_is_shown(@shape, @view, path, 0)
   }
@@ -136,9 +139,7 @@ pub fn Search.roots(edit self) -> List<Region> fails SearchProblem {
     invariant every root in roots { root.is_true(@shape, @view) }
     invariant every waiting in pending { is_waiting(@shape, @view, waiting.0, waiting.1) }
     invariant every path: List<Int> {
-      if shown_circle(@shape, @view, path) is not none {
-        covers(roots, path) or awaits(pending, path)
-      }
+      if is_shown(@shape, @view, path) { covers(roots, path) or awaits(pending, path) }
     }
 
     invariant every j in 0..roots.size {
@@ -173,6 +174,7 @@ fn Search.split_huge(
   spec kept = (old found).size
 
   proved require is_waiting(@shape, @view, :huge(to_pixels), lineage)
+
   claim found.size >= kept and identical(found[..kept], old found)
   claim every i in kept..found.size { is_waiting(@shape, @view, found[i].0, found[i].1) }
   claim every i in kept..found.size { outer.is_prefix_of(found[i].1.path()) }
@@ -182,9 +184,7 @@ fn Search.split_huge(
 
   claim if succeeds {
     every path: List<Int> {
-      if shown_circle(@shape, @view, path) is not none and outer.is_prefix_of(path) {
-        awaits(found, path)
-      }
+      if is_shown_inside(@shape, @view, outer, path) { awaits(found, path) }
     }
   }
 
@@ -219,9 +219,7 @@ fn Search.split_huge(
   }
 
   prove every path: List<Int> {
-    if shown_circle(@shape, @view, path) is not none and outer.is_prefix_of(path) {
-      awaits(found, path)
-    }
+    if is_shown_inside(@shape, @view, outer, path) { awaits(found, path) }
   } by {
     next_part_is_shown(@shape, @view, lineage, path)
   }
@@ -233,6 +231,8 @@ pub fn Search.split(edit self, region: Region, edit found: List<Region>) fails S
   spec kept = (old found).size
 
   proved require region.is_true(@shape, @view)
+
+  // It only adds real copies inside the region, in falling order, and they hold all that's shown.
   claim found.size >= kept and identical(found[..kept], old found)
   claim every i in kept..found.size { found[i].is_true(@shape, @view) }
   claim every i in kept..found.size { outer.is_prefix_of(found[i].lineage.path()) }
@@ -242,11 +242,7 @@ pub fn Search.split(edit self, region: Region, edit found: List<Region>) fails S
 
   claim if succeeds {
     every path: List<Int> {
-      if shown_circle(@shape, @view, path) is not none
-          and outer.is_prefix_of(path)
-          and path != outer {
-        covers(found, path)
-      }
+      if is_shown_inside(@shape, @view, outer, path) { covers(found, path) }
     }
   }
 
@@ -287,11 +283,7 @@ pub fn Search.split(edit self, region: Region, edit found: List<Region>) fails S
   }
 
   prove every path: List<Int> {
-    if shown_circle(@shape, @view, path) is not none
-        and outer.is_prefix_of(path)
-        and path != outer {
-      covers(found, path)
-    }
+    if is_shown_inside(@shape, @view, outer, path) { covers(found, path) }
   } by {
     next_part_is_shown(@shape, @view, region.lineage, path)
   }

@@ -132,6 +132,8 @@ pub type Shape {
   internal readonly menu_after: List<Int>,
 }
   claim every part in @parts { part.map.stretch() < 1.0 }
+  claim every part in @parts { part.map.is_finite() }
+  claim @bounds.center.is_finite() and @bounds.radius.is_finite()
   claim @steps.size == @parts.size
   claim is_index_of(@parts, @positions)
   claim are_menus_of(@parts, @menus, @menu_after)

@@ -31,6 +31,14 @@ pub spec fn shown_circle(shape: Shape, view: View, path: [Int]) -> Circle? {
   }
 }
 
+spec fn is_shown(shape: Shape, view: View, path: [Int]) -> Bool {
+  shown_circle(shape, view, path) is not none
+}
+
+spec fn is_shown_inside(shape: Shape, view: View, outer: [Int], path: [Int]) -> Bool {
+  is_shown(shape, view, path) and outer.is_prefix_of(path) and path != outer
+}
+
 // Whether the region is a copy that the window shows, and is where its path says.
 pub spec fn Region.is_true(self, shape: Shape, view: View) -> Bool {
   @lineage.is_of(shape)
@@ -60,50 +68,12 @@ pub spec fn pops_in_order(regions: [Region]) -> Bool {
   }
 }
 
-proof fn inner_copy_keeps_order(outer: [Int], inner: [Int], other: [Int]) {
-  about outer.is_prefix_of(inner), precedes(outer, other)
-  claim if outer.is_prefix_of(inner) and precedes(outer, other) { precedes(inner, other) }
-}
-
-proof fn order_holds_for_inner_copy(outer: [Int], inner: [Int], other: [Int]) {
-  about outer.is_prefix_of(inner), precedes(other, outer)
-  claim if outer.is_prefix_of(inner) and precedes(other, outer) { precedes(other, inner) }
-}
-
-proof fn parts_are_in_order(outer: [Int], first: Int, second: Int) {
-  claim if first < second { precedes(outer + [first], outer + [second]) }
-}
-
-// The copies that hold a shown copy are allowed too, and aren't missed.
-proof fn outer_copy_is_shown(shape: Shape, view: View, path: [Int], depth: Int) {
-  require shape.allows(path), sighting(shape, view, path) is not none, 0 <= depth <= path.size
-  decreases path.size
-
-  claim shape.allows(path[..depth]) and sighting(shape, view, path[..depth]) is not none
-
-  if depth < path.size {
-    outer_copy_is_shown(shape, view, path[..path.size - 1], depth)
-  }
-}
-
-// A path that goes on past a copy does so by a part in that copy's menu, which isn't missed.
-proof fn next_part_is_shown(shape: Shape, view: View, outer: Lineage, path: [Int]) {
-  spec depth = outer.path().size
-
-  require outer.is_of(shape), shown_circle(shape, view, path) is not none
-  require outer.path().is_prefix_of(path), path != outer.path()
-
-  claim depth < path.size and (outer.path() + [path[depth]]).is_prefix_of(path)
-  claim shape.menus[outer.menu].parts.has(path[depth])
-  claim sighting(shape, view, outer.path() + [path[depth]]) is not none
-
-  outer_copy_is_shown(shape, view, path, depth + 1)
-}
-
+// This is `Region.is_true`, for a copy that the exact half of the search has yet to look at.
 spec fn is_waiting(shape: Shape, view: View, seen: Sighting, lineage: Lineage) -> Bool {
   lineage.is_of(shape) and identical(sighting(shape, view, lineage.path()), some(seen))
 }
 
+// This is `covers`, for those copies.
 spec fn awaits(pending: [(Sighting, Lineage)], path: [Int]) -> Bool {
   any waiting in pending { waiting.1.path().is_prefix_of(path) }
 }
