@@ -49,15 +49,34 @@ Copies that overlap or are squashed flat, as on a fern's stem, can put billions 
 On one core, a piece takes about 0.1 µs and a sample 30 ns, or several times that in a grid of gigabytes. Reaching a zoom of 1e300 takes about 0.1 s.
 
 ## What's proved
-- A shape has no map whose `stretch()` is 1 or more. If the maps are finite, it's refused as not shrinking exactly when one has such a stretch, and the name is that of such a part. That `stretch()` never understates is only tested.
-- The counts in a grid, plus the samples outside it, equal the samples recorded, and none is negative. A call of `sample` that succeeds records just as many as were asked for.
+Each proof is about calls that return, and takes floats as they really round. None says that a call can't panic, or that a search ends within `max_steps`.
+
+**Shrinking**
+- A shape has no map whose `stretch()` is 1 or more. If the maps are finite, it's refused as not shrinking exactly when one has such a stretch, and the name is that of such a part.
+- `stretch()` never understates by as much as one part in 1e14, so no part of a shape lengthens any line by that much. The first is for a matrix whose numbers are within ±2, as an accepted one's are, and allows 1e-9 more for a stretch that's near zero.
+- A scaled rotation or reflection whose stretch is below 1 shrinks, with no allowance at all. For other maps, that last part in 1e14 is only tested.
+
+**Pieces**
 - No piece that `pieces` returns has a radius above `max_radius`.
-- The test of one circle against the window never turns away a circle that has a point of the window in it, for numbers up to 1e12. The search that uses it is only tested.
+- Every piece's ancestry obeys the restrictions, and `view_of` accepts exactly the ancestries that do.
+- The search skips no piece, at any zoom. Take any allowed copy that's small enough, and work out the circles along its ancestry. If each passes the test against the window, then that copy or one that holds it is returned.
+- Each piece has the circle that's worked out along its ancestry, and that passed the test. Pieces are ordered by ancestry, with parts in the order that you gave them, and none is repeated or is inside another.
+- The test of one circle against the window never turns away a circle that has a point of the window in it, for numbers up to 1e12.
+
+The search is proved against `sighting`, in sighting.stet, which follows a single ancestry. The two share the arithmetic that places one copy, and the window's test for a copy that's too large for floats. So it's only tested that those circles hold the true ones, and that a copy which touches the window is never lost because a circle around it missed.
+
+**Grids**
+- The counts in a grid, plus the samples outside it, equal the samples recorded, and none is negative. A call of `sample` that succeeds records just as many as were asked for, whatever the numbers are.
+- Every allowed copy whose circle is wholly inside the window is in one that samples are aimed at, even if there are too many to aim at each. That has the same limits as the proof of the search. How many samples each gets is only tested.
 
 ## What's only tested
 These are compared with a model in exact arithmetic:
-- An accepted map shrinks in every direction.
+- A map at the very edge of shrinking is accepted only if it shrinks in every direction.
 - Each map takes the enclosing circle into itself, so it holds the shape.
-- No piece is skipped if its bounding circle touches the window, and each piece's circle holds the true one, in deep zooms too. Ancestries obey the restrictions.
+- The bound on rounding covers the real error, even when it builds up over hundreds of steps.
+- Each piece's circle holds the true one, no piece whose true circle touches the window is missing, and none is split more than it has to be. That includes deep zooms where restricted copies meet, and shapes from about 1e-120 to 1e307 across.
+- A fitted map takes each corner to where it was placed, apart from the rounding of its six numbers.
 
-Fitting triangles, moving views, the pixel that a sample lands in, and densities are tested against known answers.
+These are tested against known answers: that valid shapes are accepted, the other refusals, moving and framing views, `piece.place`, the pixel that a sample lands in, and densities. `each_piece` takes the same steps as `pieces`, and is tested to give the same pieces.
+
+Some things are only checked at run time, by a panic: that `count_at` is given a pixel of the grid, and that indexes and sums are in range.
