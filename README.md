@@ -53,7 +53,7 @@ Each proof is about calls that return, and takes floats as they really round. No
 
 **Shrinking**
 - A shape has no map whose `stretch()` is 1 or more. If the maps are finite, it's refused as not shrinking exactly when one has such a stretch, and the name is that of such a part.
-- `stretch()` never understates by as much as one part in 1e14, so no part of a shape lengthens any line by that much. The first is for a matrix whose numbers are within ±2, as an accepted one's are, and allows 1e-9 more for a stretch that's near zero.
+- No part of a shape lengthens any line by as much as one part in 1e14. That's because `stretch()` understates by less than that, give or take 1e-18 on the squared length of a unit line. This is for a matrix whose numbers are within ±2, as an accepted one's are.
 - A scaled rotation or reflection whose stretch is below 1 shrinks, with no allowance at all. For other maps, that last part in 1e14 is only tested.
 
 **Pieces**

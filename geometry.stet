@@ -152,6 +152,7 @@ pub proof fn stretch_bounds_a_similarity(map: Affine) {
     if map.yy == map.xx and map.xy == -map.yx {
       half_is_short(map.xx + map.yy, map.yx - map.xy, map.xx, map.yx)
     } else {
+      // A reflection is the same argument, with the other half of the map.
       half_is_short(map.xx - map.yy, map.yx + map.xy, map.xx, map.yx)
     }
   }
