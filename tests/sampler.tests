@@ -1,6 +1,6 @@
 import fractal { Affine, BadRandomNumber, Grid, Part, Point, Sampler, Shape, View }
 import random
-import ./samples { Sketches, fern, gasket, quarters, sketched }
+import ./samples { Sketches, cut_line, fern, gasket, maple, quarters, sketched }
 
 fn sampled(shape: Shape, view: View, count: Size) -> Sampler {
   var rng = random.new(1), sampler = Sampler(shape, view)
@@ -144,6 +144,21 @@ test "the fern's stem shows in a zoom where its copies are too many to aim at" {
   for y in 0..4 {
     expect grid.count_at(0, y) == 0 and grid.count_at(1, y) > 100 and grid.count_at(2, y) == 0
   }
+}
+
+test "a zoom into a leaf whose copies overlap isn't blank" {
+  grid = sampled(maple(), View(Point(0.5, 0.5), 3e-7, 8, 6), 20_000).grid
+  expect grid.counts.all(count => count > 0)
+}
+
+test "a line isn't blank because a far heavier part of it is just outside the window" {
+  grid = sampled(cut_line(0.9), View(Point(0.9 - 0.501e-6, 0), 1e-6, 64, 47), 1000).grid
+  expect grid.outside < 500
+}
+
+test "a sampler that has too few steps to aim at the window fails" {
+  stem = View(Point(0, 1), 1e-8, 8, 6)
+  expect Sampler(fern(), stem, max_steps: 50_000) fails :too_many_steps(50_000)
 }
 
 test "a search that can't reach the window fails" {

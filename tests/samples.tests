@@ -16,6 +16,27 @@ pub fn fern() -> Shape {
   Shape(List.filled_by(4, i => Part { name: names[i], map: fern_maps[i] }))
 }
 
+// A well-known maple leaf, whose copies overlap.
+pub fn maple() -> Shape {
+  maps = [
+    Affine { xx: 0.14, xy: 0.01, yy: 0.51, dx: -0.08, dy: -1.31 },
+    Affine { xx: 0.43, xy: 0.52, yx: -0.45, yy: 0.5, dx: 1.49, dy: -0.75 },
+    Affine { xx: 0.45, xy: -0.49, yx: 0.47, yy: 0.47, dx: -1.62, dy: -0.74 },
+    Affine { xx: 0.49, yy: 0.51, dx: 0.02, dy: 1.62 },
+  ]
+  Shape(List.filled_by(4, i => Part { name: "{i}", map: maps[i] }))
+}
+
+// The line from (0, 0) to (1, 0), in two parts that meet at `seam`. If that's past the middle, the
+// weight piles up just to the right of it. A bud above the line makes the circles reach past it.
+pub fn cut_line(seam: F64) -> Shape {
+  Shape([
+    Part { name: "left", map: Affine.scaling(seam) },
+    Part { name: "right", map: Affine.scaling(1.0 - seam, toward: Point(1, 0)) },
+    Part { name: "bud", map: Affine.scaling(0.05, toward: Point(0.5, 0.8)) },
+  ])
+}
+
 // The four quarters of the unit square, in reading order, with weights 1 to 4. Each entry has a
 // digit for each quarter that may follow.
 pub fn quarters(followers: [Str; 4]) -> Shape {
