@@ -156,6 +156,52 @@ test "a line isn't blank because a far heavier part of it is just outside the wi
   expect grid.outside < 500
 }
 
+// The promise is about one in a hundred, and this leaves room for chance.
+fn expect_some_land(take sampler: Sampler) {
+  var rng = random.new(1)
+  sampler.sample(20_000, () => rng.float())
+  expect sampler.grid.counts.sum() >= 20_000 / 200
+}
+
+type Percent = Int where 40 <= it <= 90
+type Corners = List<u8> where it.size <= 40
+
+test "a window on any piece gets samples, or else the sampler is refused" (
+  scale: Percent,
+  degrees: u8,
+  corners: Corners,
+) {
+  set_time_limit(120s)
+
+  // Above 58%, these copies overlap more and more with each level.
+  shape = Shape([Point(0, 0), Point(1, 0), Point(0, 1)].map(corner => Part {
+    name: "{corner.x + 2.0 * corner.y}",
+    map: Affine.scaling(F64(scale) / 100.0).turned(F64(degrees)).moved(corner),
+  }))
+
+  view = shape.view_of(corners.map(corner => "{corner % 3}"), 8, 6)
+  expect_some_land(Sampler(shape, view, max_steps: 20_000) catch :too_many_steps(_) { return })
+}
+
+test "a window beside a seam gets samples, however the weight differs across it" (
+  seam: Percent,
+  zoom: u8,
+  gap: u8,
+) {
+  at = F64(seam) / 100.0
+  view = View(Point(at, 0), F64(1).ldexp(-Int(zoom % 40)), 64, 47)
+
+  // The seam is from 1/16 of a pixel to 16 pixels past the right edge.
+  beside = view.panned(Point(32.0 + (F64(gap) + 1.0) / 16.0, 0))
+  expect_some_land(Sampler(cut_line(at), beside))
+}
+
+test "a window that a shape only borders on is empty, and isn't refused" {
+  square = quarters(["0123", "0123", "0123", "0123"])
+  center = each(Point(1.5, 0.5), Point(-0.5, 0.5), Point(0.5, -0.5), Point(1.5, 1.5))
+  expect sampled(square, View(center, 1.0, 8, 8), 1000).grid.outside > 990
+}
+
 test "a sampler that has too few steps to aim at the window fails" {
   stem = View(Point(0, 1), 1e-8, 8, 6)
   expect Sampler(fern(), stem, max_steps: 50_000) fails :too_many_steps(50_000)
