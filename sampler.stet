@@ -4,7 +4,7 @@
 // of the regions that touch the window, chosen by its share of the shape's weight. That gives the
 // same densities inside the window, and wastes few samples.
 
-import ./geometry { Affine, Circle }
+import ./geometry { Affine, Circle, Point }
 import ./grid { Grid }
 import ./lottery { Lottery }
 import ./orbit { Orbit }
@@ -21,13 +21,19 @@ BadRandomNumber is Shown {
 // What a sample needs of a region.
 type Target { to_pixels: Affine, menu: Int }
 
+// Makes random points in some of a shape's regions.
+type Aim {
+  orbit: Orbit,
+  targets: List<Target>,
+  // Chooses a target.
+  lottery: Lottery,
+}
+
 pub type Sampler {
   pub readonly grid: Grid,
   shape: Shape,
-  orbit: Orbit,
-  targets: List<Target>,
-  // Chooses a target. It's none if nothing touches the window.
-  lottery: Lottery?,
+  // It's none if nothing touches the window.
+  aim: Aim?,
 }
 
 // Whether a path leads to a copy whose circle is wholly inside the window.
@@ -58,7 +64,7 @@ pub fn Sampler.new(take shape: Shape, view: View, max_steps: Size = default_max_
   claim if succeeds {
     every path: List<Int> {
       if is_inside(old shape, view, path) {
-        any target in result.targets {
+        result.aim is some(aim) and any target in aim.targets {
           any depth in 0..=path.size { target.is_at(old shape, view, path[..depth]) }
         }
       }
@@ -67,18 +73,17 @@ pub fn Sampler.new(take shape: Shape, view: View, max_steps: Size = default_max_
 
   var search = Search(shape, view, max_steps)
   regions = tightened(shape, view, search.roots())
-  targets =
-    regions.map(region => Target { to_pixels: region.placement.map, menu: region.lineage.menu })
-  prove every i in 0..regions.size { targets[i].is_at(shape, view, regions[i].lineage.path()) }
-  log_shares = regions.map(region => region.lineage.log_share)
-  lottery = if regions.is_empty() { none } else { some(Lottery(log_shares)) }
-  orbit = Orbit(shape)
-  Sampler { grid: Grid(view.width, view.height), shape, orbit, targets, lottery }
+  aim = if regions.is_empty() { none } else { some(Aim(shape, regions)) }
+  prove every i in 0..regions.size {
+    aim is some(made) and made.targets[i].is_at(shape, view, regions[i].lineage.path())
+  }
+
+  Sampler { grid: Grid(view.width, view.height), shape, aim }
 }
 
 // Returns the natural logarithm of the share of the shape's weight that samples are drawn from. A
 // pixel's share of the whole shape is about that share times its count, divided by `recorded`.
-pub fn Sampler.log_share(self) -> F64 { @lottery?.log_total else -F64.infinity() }
+pub fn Sampler.log_share(self) -> F64 { @aim?.lottery.log_total else -F64.infinity() }
 
 // Records `count` more samples. `random` has to return independent numbers that are spread evenly
 // from 0 to 1, and it's called up to three times for each sample. After a failure, the grid has the
@@ -90,18 +95,26 @@ pub fn Sampler.sample<E>(edit self, count: Size, random: fn() -> F64 fails E)
     old @grid.recorded <= @grid.recorded < old @grid.recorded + count
   }
 
-  lottery = @lottery else return @grid.record_outside(count)
-  menu_count = @shape.menus.size
+  edit aim = @aim else return @grid.record_outside(count)
   for _ in 0..count {
-    // A menu that no target has still feeds the others, so each one gets a turn.
-    if menu_count > 1 {
-      _ = @orbit.advance(@shape, @grid.recorded % menu_count, checked(random()))
-    }
-
-    target = @targets[lottery.draw(checked(random()))]
-    point = @orbit.advance(@shape, target.menu, checked(random()))
-    @grid.record(target.to_pixels.apply(point))
+    @grid.record(aim.next(@shape, @grid.recorded, () => checked(random())))
   }
+}
+
+fn Aim.new(shape: Shape, regions: [Region]) -> Aim {
+  targets =
+    regions.map(region => Target { to_pixels: region.placement.map, menu: region.lineage.menu })
+  lottery = Lottery(regions.map(region => region.lineage.log_share))
+  Aim { orbit: Orbit(shape), targets, lottery }
+}
+
+// Returns the pixel position of a sample, given how many came before it.
+fn Aim.next<E>(edit self, shape: Shape, turn: Int, random: fn() -> F64 fails E) -> Point fails E {
+  // A menu that no target has still feeds the others, so each one gets a turn.
+  if shape.menus.size > 1 { _ = @orbit.advance(shape, turn % shape.menus.size, random()) }
+
+  target = @targets[@lottery.draw(random())]
+  target.to_pixels.apply(@orbit.advance(shape, target.menu, random()))
 }
 
 fn checked(number: F64) -> F64 fails BadRandomNumber {
