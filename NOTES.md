@@ -14,6 +14,7 @@
    that I forbade it to follow.
 5. The counts in a density grid, plus the samples that fell outside it, equal the samples recorded.
 6. A fitted map takes each corner of my base triangle to the corner that I placed.
+7. A grid isn't blank just because its samples were aimed too widely. I'm told instead.
 
 ## Other rules
 - A map whose stretch is within about 4e-15 of 1 is refused too, since rounding could hide that it's
@@ -30,6 +31,11 @@
 - A `max_radius` that isn't above zero and above the rounding error fails with `too_fine`.
 - For the default weight, a copy counts as at least a quarter as wide as it's long. A part that's a
   single point gets no samples unless it's given a weight.
+- A sampler judges its aim by trial samples from a fixed seed, which it doesn't record. Its first
+  100,000 steps of narrowing that aim don't count against `max_steps`. If the steps run out, it
+  fails even for a window that more steps would show to be empty.
+- What's outside the window by less than 1/4096 of its shorter side may still get its share of
+  samples. So a far heavier part that's right on the edge can take them all, with no failure.
 - A pixel has its left and top edges. A sample that's on an edge may be rounded to either side.
 - Every sample is recorded, with no warm-up. A random number outside 0 to 1 fails the call, and the
   samples before it are kept.

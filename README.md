@@ -42,7 +42,7 @@ fn main() {
 
 Pieces and grids are in pixels, with y pointing down, and the plane's y points up.
 
-Samples are aimed at the window, so at any zoom most land in it. `grid.outside` therefore counts misses, and doesn't measure the rest of the shape. `sampler.log_share()` says how much of the shape is being sampled.
+Samples are aimed at the window, so usually most land in it, at any zoom. If not even one in a hundred would, `Sampler` spends more of its `max_steps` on aiming, which can take seconds, and fails with `too_many_steps` if they run out. `grid.outside` therefore counts misses, and doesn't measure the rest of the shape. `sampler.log_share()` says how much of the shape is being sampled.
 
 Copies that overlap or are squashed flat, as on a fern's stem, can put billions of pieces in a zoomed window. A search then fails with `too_many_steps`, and never returns just some of them. Its `max_steps` is ten million unless you pass another.
 
@@ -77,6 +77,6 @@ These are compared with a model in exact arithmetic:
 - Each piece's circle holds the true one, no piece whose true circle touches the window is missing, and none is split more than it has to be. That includes deep zooms where restricted copies meet, and shapes from about 1e-120 to 1e307 across.
 - A fitted map takes each corner to where it was placed, apart from the rounding of its six numbers.
 
-These are tested against known answers: that valid shapes are accepted, the other refusals, moving and framing views, `piece.place`, the pixel that a sample lands in, and densities. `each_piece` takes the same steps as `pieces`, and is tested to give the same pieces.
+These are tested against known answers: that valid shapes are accepted, the other refusals, moving and framing views, `piece.place`, the pixel that a sample lands in, densities, and that enough samples land in the window. `each_piece` takes the same steps as `pieces`, and is tested to give the same pieces.
 
 Some things are only checked at run time, by a panic: that `count_at` is given a pixel of the grid, and that indexes and sums are in range.

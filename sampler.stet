@@ -4,6 +4,7 @@
 // of the regions that touch the window, chosen by its share of the shape's weight. That gives the
 // same densities inside the window, and wastes few samples.
 
+import random as seeded
 import ./geometry { Affine, Circle, Point }
 import ./grid { Grid }
 import ./lottery { Lottery }
@@ -55,7 +56,8 @@ spec fn Target.is_at(self, shape: Shape, view: View, path: [Int]) -> Bool {
     and identical(@to_pixels, placed.map)
 }
 
-// Makes a sampler whose grid is empty, and has a cell for each of the view's pixels.
+// Makes a sampler whose grid is empty, and has a cell for each of the view's pixels. It fails
+// if `max_steps` is too few to aim samples well enough that they land in the window.
 pub fn Sampler.new(take shape: Shape, view: View, max_steps: Size = default_max_steps) -> Sampler
     fails SearchProblem {
   claim if succeeds { result.grid.recorded == 0 }
@@ -71,8 +73,7 @@ pub fn Sampler.new(take shape: Shape, view: View, max_steps: Size = default_max_
     }
   }
 
-  var search = Search(shape, view, max_steps)
-  regions = tightened(shape, view, search.roots())
+  regions = well_aimed(shape, view, max_steps)
   aim = if regions.is_empty() { none } else { some(Aim(shape, regions)) }
   prove every i in 0..regions.size {
     aim is some(made) and made.targets[i].is_at(shape, view, regions[i].lineage.path())
@@ -122,11 +123,73 @@ fn checked(number: F64) -> F64 fails BadRandomNumber {
   number
 }
 
-// Tightening only lowers the share of samples that fall outside, so it's safe to stop at any time.
-const tightening_steps = 100_000
+// The first round of tightening takes a few milliseconds, and isn't counted against `max_steps`.
+const first_round_steps = 100_000
 
-// Splits the regions that reach far outside the window, starting with the heaviest.
-fn tightened(shape: Shape, view: View, take roots: List<Region>) -> List<Region> {
+// Returns the regions to aim at. If they reach too far past the window, hardly any sample lands in
+// it, and a blank grid would pass for an empty window. So they're split in longer and longer rounds
+// until enough samples land, or until all that can miss is at the window's very edge.
+fn well_aimed(shape: Shape, view: View, max_steps: Size) -> List<Region> fails SearchProblem {
+  claim if succeeds {
+    every region in result { region.is_true(shape, view) }
+  }
+
+  claim if succeeds {
+    every path: List<Int> {
+      if is_inside(shape, view, path) { covers(result, path) }
+    }
+  }
+
+  // With no margin at all, a shape that lies along an edge would be split forever.
+  side = F64(min(view.width, view.height))
+  first_margin = side / 16.0
+  later_margin = side / 4096.0
+
+  var search = Search(shape, view, max_steps)
+  var regions = tightened(shape, view, search.roots(), first_margin, first_round_steps)
+  var round_steps = first_round_steps, steps_left = max_steps - search.steps
+  while not regions.all(region => is_tight(region.circle, view, later_margin))
+      and not enough_land(shape, view, regions, trials: round_steps / 20) {
+    invariant every region in regions { region.is_true(shape, view) }
+    invariant every path: List<Int> {
+      if is_inside(shape, view, path) { covers(regions, path) }
+    }
+
+    if steps_left <= 0 { fail :too_many_steps(max_steps) }
+    round_steps *= 4
+    regions = tightened(shape, view, regions, later_margin, min(round_steps, steps_left))
+    steps_left -= round_steps
+  }
+
+  regions
+}
+
+// Whether one in a hundred trial samples lands in the window. They're never recorded, so they don't
+// need the caller's numbers.
+fn enough_land(shape: Shape, view: View, regions: [Region], trials: Int) -> Bool {
+  var aim = Aim(shape, regions), rng = seeded.new(0), landed = 0
+
+  // The orbit starts at a fixed point, which is just where people zoom, so it first gets to wander.
+  for turn in 0..2 * trials {
+    point = aim.next(shape, turn, () => rng.float())
+    if turn >= trials and 0.0 <= point.x < F64(view.width) and 0.0 <= point.y < F64(view.height) {
+      landed += 1
+    }
+  }
+
+  landed >= trials / 100
+}
+
+// Splits the regions that reach over `margin` pixels outside the window, starting with the
+// heaviest. That changes no density in the window, so it can stop after any number of `steps`.
+fn tightened(
+  shape: Shape,
+  view: View,
+  take roots: List<Region>,
+  margin: F64,
+  steps: Size,
+) -> List<Region> {
+  proved require margin >= 0.0
   proved require every root in roots { root.is_true(shape, view) }
   claim if succeeds {
     every region in result { region.is_true(shape, view) }
@@ -138,9 +201,9 @@ fn tightened(shape: Shape, view: View, take roots: List<Region>) -> List<Region>
     }
   }
 
-  var search = Search(shape, view, tightening_steps + shape.parts.size)
+  var search = Search(shape, view, steps + shape.parts.size)
   var loose = Heap.of(roots, is_heavier), tight = List<Region>(), copies = List<Region>()
-  while search.steps < tightening_steps and loose.pop(is_heavier) is some(region) {
+  while search.steps < steps and loose.pop(is_heavier) is some(region) {
     invariant every other in loose.items() { other.is_true(shape, view) }
     invariant every other in tight { other.is_true(shape, view) }
     invariant every path: List<Int> {
@@ -149,7 +212,7 @@ fn tightened(shape: Shape, view: View, take roots: List<Region>) -> List<Region>
       }
     }
 
-    if is_tight(region.circle, view) {
+    if is_tight(region.circle, view, margin) {
       tight.push(region)
     } else {
       copies.clear()
@@ -172,11 +235,12 @@ fn tightened(shape: Shape, view: View, take roots: List<Region>) -> List<Region>
 
 fn is_heavier(a: Region, b: Region) -> Bool { a.lineage.log_share > b.lineage.log_share }
 
-// Whether the circle is within a narrow margin around the window.
-fn is_tight(circle: Circle, view: View) -> Bool {
+// Whether the circle is within `margin` pixels around the window.
+fn is_tight(circle: Circle, view: View, margin: F64) -> Bool {
+  proved require margin >= 0.0
   claim if fits(circle, view) { result }
 
   center = circle.center
-  reach = circle.radius - F64(min(view.width, view.height)) / 16.0
+  reach = circle.radius - margin
   reach <= center.x <= F64(view.width) - reach and reach <= center.y <= F64(view.height) - reach
 }
