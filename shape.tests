@@ -95,3 +95,15 @@ test "parts that allow the same followers share a menu" {
   expect shape.menus.map(menu => menu.parts) == [[0, 1, 2], [0, 2]]
   expect shape.menu_after == [1, 0, 1]
 }
+
+test "a shape whose circle fits in floats isn't refused as too large" {
+  wide = Shape([-1e308, 1e308].map(x => Part {
+    name: "{x}",
+    map: Affine.scaling(0.5, toward: Point(x, 0)),
+  }))
+
+  expect wide.bounds.radius.is_near(1e308, 1e302)
+
+  far = Shape([Part { name: "a", map: Affine { xx: -0.9, yy: -0.9, dx: 1e308 } }])
+  expect far.bounds.center.x.is_near(1e308 / 1.9, 1e302)
+}
