@@ -35,6 +35,22 @@ test "the circle is close to the smallest" {
   expect enclosing_circle(fern_maps) is some(fern) and 5.15 < fern.radius < 5.5
 }
 
+test "a shape that's enlarged as far as floats go has its circle enlarged" (drawing: Drawing) {
+  maps = drawing.map(drawn => drawn.map())
+  small = enclosing_circle(maps) else panic("no circle")
+
+  // This brings the largest number of the maps and the circle to just under 2^1024.
+  offsets = maps.flat_map(map => [map.dx, map.dy])
+  numbers = offsets + [small.center.x, small.center.y, small.radius, 0.1]
+  largest = numbers.map(number => number.abs()).max() else panic("it isn't empty")
+  power = 1024 - (largest * 1.001).frexp().1
+  enlarged = maps.map(map => Affine { ..map, dx: map.dx.ldexp(power), dy: map.dy.ldexp(power) })
+
+  expect enclosing_circle(enlarged) is some(large)
+    and large.radius.ldexp(-power).is_near(small.radius, 1e-9)
+  expect_enclosed(enlarged)
+}
+
 test "a shape that's too large for floats has no circle" {
   expect enclosing_circle([Affine { xx: 0.9, dx: 1e308 }]) is none
   expect enclosing_circle([Affine {}, Affine { xx: 0.999, dx: 1e308 }]) is none
