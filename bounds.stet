@@ -8,12 +8,17 @@
 import ./exact { Exact, ExactAffine, ExactPoint }
 import ./geometry { Affine, Circle, Point, rounded_up, underflow }
 
+// The search for a center passes through numbers up to about 2^50 times the final radius, so it
+// runs on a shape that's this many times smaller. Dividing by a power of two changes no digits.
+const headroom = F64(1).ldexp(64)
+
 // Returns a circle that each map takes into itself, or none if floats can't hold one.
 pub fn enclosing_circle(maps: [Affine]) -> Circle? {
   require maps.size > 0, maps.all(map => map.is_finite() and map.stretch() < 1.0)
   claim if result is some(circle) { circle.center.is_finite() and circle.radius.is_finite() }
 
-  center = good_center(maps)
+  smaller = maps.map(map => Affine { ..map, dx: map.dx / headroom, dy: map.dy / headroom })
+  center = good_center(smaller) * headroom
   if not center.is_finite() { return none }
 
   var radius = 0.0
