@@ -106,4 +106,11 @@ test "a shape whose circle fits in floats isn't refused as too large" {
 
   far = Shape([Part { name: "a", map: Affine { xx: -0.9, yy: -0.9, dx: 1e308 } }])
   expect far.bounds.center.x.is_near(1e308 / 1.9, 1e302)
+
+  // The search for a center starts far from it, and the slow part magnifies that.
+  slow = Shape([
+    Part { name: "far", map: Affine.scaling(0.5, toward: Point(1.5e308, 0)) },
+    Part { name: "slow", map: Affine.scaling(0.99999).turned(90) },
+  ])
+  expect slow.bounds.radius.is_near(1.5e308, 1e305)
 }

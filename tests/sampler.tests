@@ -205,6 +205,21 @@ test "a window that a shape only borders on is empty, and isn't refused" {
 test "a sampler that has too few steps to aim at the window fails" {
   stem = View(Point(0, 1), 1e-8, 8, 6)
   expect Sampler(fern(), stem, max_steps: 50_000) fails :too_many_steps(50_000)
+
+  leaf = View(Point(0.5, 0.5), 1e-6, 8, 6)
+  expect Sampler(maple(), leaf, max_steps: 5000) fails :too_many_steps(5000)
+}
+
+test "samples keep landing in the eye of a slow spiral, where the first ones start" {
+  spiral = Shape([
+    Part { name: "turn", map: Affine.scaling(0.9999).turned(20) },
+    Part { name: "bud", map: Affine.scaling(0.03, toward: Point(1, 0)) },
+  ])
+  var rng = random.new(1), sampler = Sampler(spiral, View(Point(0, 0), 1e-5, 8, 6))
+  sampler.sample(20_000, () => rng.float())
+  at_first = sampler.grid.counts.sum()
+  sampler.sample(20_000, () => rng.float())
+  expect sampler.grid.counts.sum() - at_first >= 20_000 / 200
 }
 
 test "a search that can't reach the window fails" {
