@@ -5,6 +5,16 @@
   outside in: if `b` may follow `a`, then the copy `a` holds a smaller copy `b`. A chaos game applies
   its maps in the opposite order, so a table that was written for one has to be transposed.
 - **Is a transformation always affine?** Here it is, since three corners fix exactly such a map.
+- **Should the first samples be thrown away?** Here every one is recorded, starting from a fixed
+  point. That shows when the heavy parts barely shrink. With two that scale by 0.999, about
+  2,000 samples leave a trail where there should be next to none, and with 0.9999 about 22,000. A
+  warm-up would hide that, but would use random numbers that give no sample.
+- **Should a quarter turn be exact?** Here `turned(90)` is off by 6e-17, like any other angle, and a
+  map is taken just as its floats stand. So past a zoom of 1e16, copies that should meet can part
+  or overlap. Making it exact would change the last digits of existing shapes.
+- **May a view round?** Here it never does, so each zoom makes the next slower, even after zooming
+  back out. Dropping what's far below a pixel would stop that, but zooming out and in again could
+  then lose the place.
 
 ## Rules that must always hold
 1. A transformation that fails to shrink in every direction is refused, by name.
@@ -14,7 +24,8 @@
    that I forbade it to follow.
 5. The counts in a density grid, plus the samples that fell outside it, equal the samples recorded.
 6. A fitted map takes each corner of my base triangle to the corner that I placed.
-7. A grid isn't blank just because its samples were aimed too widely. I'm told instead.
+7. A grid isn't blank just because its samples were aimed past the window's very edge. The sampler
+   fails instead.
 
 ## Other rules
 - A map whose stretch is within about 4e-15 of 1 is refused too, since rounding could hide that it's
@@ -23,21 +34,24 @@
   weight that isn't above zero, a follower that isn't a part, or a circle too large for floats.
 - A part that nothing may follow would have no points, so it's refused by name.
 - An ancestry may start with any part. The enclosing circle ignores restrictions, so it can be loose
-  for a restricted shape. Its radius is at least 1e-150.
+  for a restricted shape. It can also be loose if a part turns and shrinks by under one in a
+  million. Its radius is at least 1e-150.
+- `piece.place` gives numbers that aren't finite for a point over 1e308 radii from the shape.
 - A piece's bounding circle is the circle around its image of the enclosing circle. The one that's
   returned is larger by a bound on rounding, so a piece that misses the window by less is included.
 - A shape that's no larger than `max_radius` is one piece, with an empty ancestry. A piece that's
   tens of millions of pixels across is always split.
 - A `max_radius` that isn't above zero and above the rounding error fails with `too_fine`.
 - For the default weight, a copy counts as at least a quarter as wide as it's long. A part that's a
-  single point gets no samples unless it's given a weight.
+  single point weighs next to nothing, so it's only sampled where nothing heavier could be.
 - A sampler judges its aim by trial samples from a fixed seed, which it doesn't record. Its first
   100,000 steps of narrowing that aim don't count against `max_steps`. If the steps run out, it
   fails even for a window that more steps would show to be empty.
 - What's outside the window by less than 1/4096 of its shorter side may still get its share of
   samples. So a far heavier part that's right on the edge can take them all, with no failure.
 - A pixel has its left and top edges. A sample that's on an edge may be rounded to either side.
-- Every sample is recorded, with no warm-up. A random number outside 0 to 1 fails the call, and the
-  samples before it are kept.
+- A random number outside 0 to 1 fails the call, and the samples before it are kept. None is asked
+  for if nothing touches the window.
 - A base triangle whose corners are on one line is refused. A placed one may be flat or mirrored.
-- A view is from 1 to 2^24 pixels on each side.
+- A view is from 1 to 2^24 pixels on each side. A grid takes 8 bytes for each, and one that doesn't
+  fit in memory stops the program.

@@ -44,12 +44,12 @@ Pieces and grids are in pixels, with y pointing down, and the plane's y points u
 
 Samples are aimed at the window, so usually most land in it, at any zoom. If not even one in a hundred would, `Sampler` spends more of its `max_steps` on aiming, which can take seconds, and fails with `too_many_steps` if they run out. `grid.outside` therefore counts misses, and doesn't measure the rest of the shape. `sampler.log_share()` says how much of the shape is being sampled.
 
-Copies that overlap or are squashed flat, as on a fern's stem, can put billions of pieces in a zoomed window. A search then fails with `too_many_steps`, and never returns just some of them. Its `max_steps` is ten million unless you pass another.
+Copies that overlap or are squashed flat, as on a fern's stem, can put billions of pieces in a zoomed window. A search then fails with `too_many_steps`, and never returns just some of them. Its `max_steps` is ten million unless you pass another. In a deep zoom, those can take half a minute or more, so an interactive program should pass fewer.
 
-On one core, a piece takes about 0.1 µs and a sample 30 ns, or several times that in a grid of gigabytes. Reaching a zoom of 1e300 takes about 0.1 s.
+On one core, a piece takes about 0.1 µs and a sample 30 ns, or several times that in a grid of gigabytes. Reaching a zoom of 1e300 takes about 0.1 s. A view keeps every digit, so its cost grows with the square of its history: 40,000 calls of `zoomed` take 11 s in all, and `view_of` takes 3 s for 16,000 names.
 
 ## What's proved
-Each proof is about calls that return, and takes floats as they really round. None says that a call can't panic, or that a search ends within `max_steps`.
+Each proof is about calls that return, and takes floats as they really round. None says that a call can't panic. None says that a search succeeds, either: when it fails with `too_many_steps` or `too_fine` is only tested.
 
 **Shrinking**
 - A shape has no map whose `stretch()` is 1 or more. If the maps are finite, it's refused as not shrinking exactly when one has such a stretch, and the name is that of such a part.
@@ -63,7 +63,7 @@ Each proof is about calls that return, and takes floats as they really round. No
 - Each piece has the circle that's worked out along its ancestry, and that passed the test. Pieces are ordered by ancestry, with parts in the order that you gave them, and none is repeated or is inside another.
 - The test of one circle against the window never turns away a circle that has a point of the window in it, for numbers up to 1e12.
 
-The search is proved against `sighting`, in sighting.stet, which follows a single ancestry. The two share the arithmetic that places one copy, and the window's test for a copy that's too large for floats. So it's only tested that those circles hold the true ones, and that a copy which touches the window is never lost because a circle around it missed.
+The search is proved against `sighting`, in sighting.stet, which follows a single ancestry. The two share the arithmetic that places one copy, and the window's test for the whole shape and each copy down to the first that floats can place. So it's only tested that those circles hold the true ones, that those outer copies are tested rightly, and that a copy which touches the window is never lost because a circle around it missed.
 
 **Grids**
 - The counts in a grid, plus the samples outside it, equal the samples recorded, and none is negative. A call of `sample` that succeeds records just as many as were asked for, whatever the numbers are.
