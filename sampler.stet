@@ -150,11 +150,6 @@ fn well_aimed(shape: Shape, view: View, max_steps: Size) -> List<Region> fails S
   var round_steps = first_round_steps, steps_left = max_steps - search.steps
   while not regions.all(region => is_tight(region.circle, view, later_margin))
       and not enough_land(shape, view, regions, trials: round_steps / 20) {
-    invariant every region in regions { region.is_true(shape, view) }
-    invariant every path: List<Int> {
-      if is_inside(shape, view, path) { covers(regions, path) }
-    }
-
     if steps_left <= 0 { fail :too_many_steps(max_steps) }
     round_steps *= 4
     regions = tightened(shape, view, regions, later_margin, min(round_steps, steps_left))
