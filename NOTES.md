@@ -1,21 +1,5 @@
 # Notes
 
-## Open questions
-- **Which way does "follow" run?** SPEC.md doesn't say. Here it runs along an ancestry, from the
-  outside in: if `b` may follow `a`, then the copy `a` holds a smaller copy `b`. A chaos game applies
-  its maps in the opposite order, so a table that was written for one has to be transposed.
-- **Is a transformation always affine?** Here it is, since three corners fix exactly such a map.
-- **Should the first samples be thrown away?** Here every one is recorded, starting from a fixed
-  point. That shows when the heavy parts barely shrink. With two that scale by 0.999, about
-  2,000 samples leave a trail where there should be next to none, and with 0.9999 about 22,000. A
-  warm-up would hide that, but would use random numbers that give no sample.
-- **Should a quarter turn be exact?** Here `turned(90)` is off by 6e-17, like any other angle, and a
-  map is taken just as its floats stand. So past a zoom of 1e16, copies that should meet can part
-  or overlap. Making it exact would change the last digits of existing shapes.
-- **May a view round?** Here it never does, so each zoom makes the next slower, even after zooming
-  back out. Dropping what's far below a pixel would stop that, but zooming out and in again could
-  then lose the place.
-
 ## Rules that must always hold
 1. A transformation that fails to shrink in every direction is refused, by name.
 2. No point of my shape lies outside the circle that I'm given.
@@ -26,8 +10,11 @@
 6. A fitted map takes each corner of my base triangle to the corner that I placed.
 7. A grid isn't blank just because its samples were aimed past the window's very edge. The sampler
    fails instead.
+8. Turning a map by a whole number of quarter turns loses nothing, so four of them give the same
+   map back.
 
 ## Other rules
+- A transformation is always affine.
 - A map whose stretch is within about 4e-15 of 1 is refused too, since rounding could hide that it's
   a rotation.
 - A shape is also refused if it has no parts, two parts of one name, a number that isn't finite, a

@@ -42,11 +42,17 @@ fn main() {
 
 Pieces and grids are in pixels, with y pointing down, and the plane's y points up.
 
+"Follow" runs along an ancestry, from the outside in: if `b` may follow `a`, then the copy `a` holds a smaller copy `b`. A chaos game applies its maps in the opposite order, so a table that was written for one has to be transposed.
+
+`turned` is exact for any whole multiple of 90 degrees. Other angles are rounded, so copies that should meet can part or overlap past a zoom of about 1e16.
+
 Samples are aimed at the window, so usually most land in it, at any zoom. If not even one in a hundred would, `Sampler` spends more of its `max_steps` on aiming, which can take seconds, and fails with `too_many_steps` if they run out. `grid.outside` therefore counts misses, and doesn't measure the rest of the shape. `sampler.log_share()` says how much of the shape is being sampled.
+
+No samples are thrown away, and they start from a fixed point. So if the heavy parts barely shrink, the first ones leave a trail: about 2,000 of them for parts that scale by 0.999, and about 22,000 for 0.9999.
 
 Copies that overlap or are squashed flat, as on a fern's stem, can put billions of pieces in a zoomed window. A search then fails with `too_many_steps`, and never returns just some of them. Its `max_steps` is ten million unless you pass another. In a deep zoom, those can take half a minute or more, so an interactive program should pass fewer.
 
-On one core, a piece takes about 0.1 µs and a sample 30 ns, or several times that in a grid of gigabytes. Reaching a zoom of 1e300 takes about 0.1 s. A view keeps every digit, so its cost grows with the square of its history: 40,000 calls of `zoomed` take 11 s in all, and `view_of` takes 3 s for 16,000 names.
+On one core, a piece takes about 0.1 µs and a sample 30 ns, or several times that in a grid of gigabytes. Reaching a zoom of 1e300 takes about 0.1 s. A view never rounds, so its cost grows with the square of its history: 40,000 calls of `zoomed` take 11 s in all, and `view_of` takes 3 s for 16,000 names.
 
 ## What's proved
 Each proof is about calls that return, and takes floats as they really round. None says that a call can't panic. None says that a search succeeds, either: when it fails with `too_many_steps` or `too_fine` is only tested.
