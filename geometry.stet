@@ -36,10 +36,30 @@ pub fn Affine.scaling(factor: F64, toward: Point = Point { x: 0.0, y: 0.0 }) -> 
   Affine { xx: factor, yy: factor }.moved(toward - toward * factor)
 }
 
-// Applies this map, and then turns the result counterclockwise about the origin.
+// Applies this map, and then turns the result counterclockwise about the origin. A multiple of 90
+// degrees is exact, and any other angle is rounded.
 pub fn Affine.turned(self, degrees: F64) -> Affine {
-  angle = degrees.floor_mod(360.0).to_radians()
+  within_turn = degrees.floor_mod(360.0)
+
+  // This tests `degrees`, since `floor_mod` can round a negative angle to a right one.
+  if degrees % 90.0 == 0.0 {
+    if within_turn == 0.0 { return self }
+    if within_turn == 90.0 { return @quarter_turned() }
+    if within_turn == 180.0 { return @quarter_turned().quarter_turned() }
+    return @quarter_turned().quarter_turned().quarter_turned()
+  }
+
+  angle = within_turn.to_radians()
   Affine { xx: angle.cos(), xy: -angle.sin(), yx: angle.sin(), yy: angle.cos() }.after(self)
+}
+
+fn Affine.quarter_turned(self) -> Affine {
+  Affine { xx: negated(@yx), xy: negated(@yy), yx: @xx, yy: @xy, dx: negated(@dy), dy: @dx }
+}
+
+// Leaves a zero alone, so that a turned map doesn't print as having a -0.
+fn negated(x: F64) -> F64 {
+  if x == 0.0 { x } else { -x }
 }
 
 // Applies this map, and then moves the result.
@@ -156,4 +176,13 @@ pub proof fn stretch_bounds_a_similarity(map: Affine) {
       half_is_short(map.xx - map.yy, map.yx + map.xy, map.xx, map.yx)
     }
   }
+}
+
+// A quarter turn only swaps numbers and changes their signs, and four give the same map back.
+pub proof fn quarter_turns_lose_nothing(map: Affine) {
+  require map.is_finite()
+
+  claim map.turned(90.0)
+    == Affine { xx: -map.yx, xy: -map.yy, yx: map.xx, yy: map.xy, dx: -map.dy, dy: map.dx }
+  claim map.turned(90.0).turned(90.0).turned(90.0).turned(90.0) == map
 }

@@ -91,6 +91,15 @@ test "at a zoom of 1e300, most samples land in the window, and in the right pixe
   expect (sampler.log_share() + (inside / 30_000.0).ln()).is_near(-1001.0 * F64(3).ln(), 0.02)
 }
 
+test "a square of turned copies is solid in a deep zoom" {
+  offsets = [Point(0.5, 0), Point(1, 0), Point(0.5, 0.5), Point(1, 0.5)]
+  quarter = each(Affine.scaling(0.5).turned(90), Affine { xy: -0.5, yx: 0.5 })
+  shape = Shape(offsets.map(offset => Part { name: "{offset}", map: quarter.moved(offset) }))
+  view = View(Point(0.5, 0.5), 1e-20, 64, 64)
+  expect shape.pieces(view, 4.0).size == 192
+  expect sampled(shape, view, 100_000).grid.counts.all(count => count > 0)
+}
+
 test "samples land only in the circles of pieces, and add up" (
   sketches: Sketches,
   x: i8,
