@@ -48,6 +48,15 @@ pub fn quarters(followers: [Str; 4]) -> Shape {
   }))
 }
 
+// The unit square, whose quarters scale toward (0, 0), (1, 0), (0, 1) and (1, 1).
+pub fn square(weights: [F64; 4]) -> Shape {
+  Shape(List.filled_by(4, i => Part {
+    name: "{i}",
+    map: Affine.scaling(0.5, toward: Point(F64(i % 2), F64(i / 2))),
+    weight: weights[i],
+  }))
+}
+
 // Bit i of `allowed` lets part i follow. If that leaves none, there's no restriction.
 pub data Sketch { drawn: Drawn, allowed: u8 }
 pub type Sketches = List<Sketch> where 1 <= it.size <= 3

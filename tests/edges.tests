@@ -1,0 +1,79 @@
+// Sampling a window that has a seam or a side of the shape right on its edge.
+
+import fractal { Affine, Grid, Part, Point, Sampler, Shape, View, default_max_steps }
+import random
+import ./samples { square }
+
+const tile = F64(1).ldexp(-20)
+
+fn left_of_seam() -> View {
+  View(Point(0.5 - tile / 2.0, 0.25 + tile / 2.0), tile, 64, 64)
+}
+
+fn right_of_seam() -> View {
+  View(Point(0.5 + tile / 2.0, 0.25 + tile / 2.0), tile, 64, 64)
+}
+
+fn grid_of(shape: Shape, view: View, max_steps: Size = default_max_steps) -> Grid {
+  var rng = random.new(1), sampler = Sampler(shape, view, max_steps)
+  sampler.sample(100_000, () => rng.float())
+  sampler.grid
+}
+
+// Stands for a whole grid, so that a test can tell if any count changes.
+fn fingerprint(grid: Grid) -> Int {
+  var hash = 0
+  for count in grid.counts { hash = (hash * 31 + count) % 1_000_000_007 }
+  hash
+}
+
+// About one sample in a hundred has to land, with `left_share` of those in the left half. Or else
+// the sampler has to be refused, with advice that can work.
+fn expect_picture_or_refusal(
+  shape: Shape,
+  view: View,
+  left_share: F64,
+  max_steps: Size = default_max_steps,
+) {
+  grid = grid_of(shape, view, max_steps) catch problem {
+    expect "{problem}".contains("moving the window a little") and not "{problem}".contains("steps")
+    return
+  }
+
+  // These limits leave room for chance, and for samples that are rounded across a pixel's edge.
+  landed = grid.counts.sum()
+  tolerance = 0.05 + 2.0 / F64(landed).sqrt()
+  expect landed >= 100_000 / 200 and landed + grid.outside == 100_000
+
+  left = grid.counts.chunks(grid.width).list().sum(row => row[..grid.width / 2].sum())
+  expect (F64(left) / F64(landed)).is_near(left_share, tolerance)
+}
+
+test "a tile that ends on a heavy seam isn't blank" {
+  expect_picture_or_refusal(square([3, 1, 3, 1]), left_of_seam(), 0.75)
+}
+
+test "a tile that starts on a heavy seam isn't just a line along its edge" {
+  heavy = each(3.0, 9.0)
+  expect_picture_or_refusal(square([1, heavy, 1, heavy]), right_of_seam(), 1.0 / (1.0 + heavy))
+}
+
+test "a tile on the heavy side of a seam keeps its grid" {
+  grid = grid_of(square([3, 1, 3, 1]), right_of_seam())
+  expect grid.counts.sum() == 87_206 and fingerprint(grid) == 505_973_512
+}
+
+test "a tile that only touches the square's side is empty, and isn't refused" {
+  view = each(
+    View(Point(-0.5, 0.5), 1.0, 64, 64),
+    View(Point(-tile / 2.0, 0.25 + tile / 2.0), tile, 64, 64),
+  )
+  expect grid_of(square([3, 1, 3, 1]), view).outside == 100_000
+}
+
+test "a shape that lies along the top edge keeps its grid" {
+  ends = [Point(0, 0), Point(1, 0)]
+  dust = Shape(ends.map(end => Part { name: "{end}", map: Affine.scaling(1.0 / 3.0, toward: end) }))
+  grid = grid_of(dust, View(Point(0.5, -0.5), 1.0, 64, 64))
+  expect grid.counts[..64].sum() == 100_000 and fingerprint(grid) == 310_827_808
+}
