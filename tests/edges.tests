@@ -27,12 +27,13 @@ fn fingerprint(grid: Grid) -> Int {
   hash
 }
 
-// About one sample in a hundred has to land, with `left_share` of those in the left half. Or else
-// the sampler has to be refused, with advice that can work.
+// About one sample in a hundred has to land, with the given shares of those in the left half and
+// in the top half. Or else the sampler has to be refused, with advice that can work.
 fn expect_picture_or_refusal(
   shape: Shape,
   view: View,
   left_share: F64,
+  top_share: F64 = 0.5,
   max_steps: Size = default_max_steps,
 ) {
   grid = grid_of(shape, view, max_steps) catch problem {
@@ -46,7 +47,9 @@ fn expect_picture_or_refusal(
   expect landed >= 100_000 / 200 and landed + grid.outside == 100_000
 
   left = grid.counts.chunks(grid.width).list().sum(row => row[..grid.width / 2].sum())
+  top = grid.counts[..grid.counts.size / 2].sum()
   expect (F64(left) / F64(landed)).is_near(left_share, tolerance)
+  expect (F64(top) / F64(landed)).is_near(top_share, tolerance)
 }
 
 test "a tile that ends on a heavy seam isn't blank" {
@@ -76,4 +79,57 @@ test "a shape that lies along the top edge keeps its grid" {
   dust = Shape(ends.map(end => Part { name: "{end}", map: Affine.scaling(1.0 / 3.0, toward: end) }))
   grid = grid_of(dust, View(Point(0.5, -0.5), 1.0, 64, 64))
   expect grid.counts[..64].sum() == 100_000 and fingerprint(grid) == 310_827_808
+}
+
+type Weight = Int where 1 <= it <= 9
+type Quarter = Int where 0 <= it <= 3
+type Quarters = List<Quarter> where it.size <= 3
+type Depth = Int where 0 <= it <= 40
+
+// Each copy of this square splits its weight between its halves as the whole does.
+data Weights { left: Weight, right: Weight, bottom: Weight, top: Weight }
+
+fn Weights.square(self) -> Shape {
+  square([F64(@left * @bottom), F64(@right * @bottom), F64(@left * @top), F64(@right * @top)])
+}
+
+// Returns the window that one copy of the square just fills.
+fn tile_at(path: [Quarter]) -> View {
+  var corner = Point(0, 0), span = 1.0
+  for quarter in path {
+    span /= 2.0
+    corner += Point(F64(quarter % 2), F64(quarter / 2)) * span
+  }
+
+  View(corner + Point(span, span) / 2.0, span, 16, 16)
+}
+
+test "any tile of a weighted square has the right densities, or else is refused" (
+  weights: Weights,
+  outer: Quarters,
+  corner: Quarter,
+  depth: Depth,
+) {
+  set_time_limit(120s)
+
+  // Going on into one corner keeps two of the tile's edges on the seams of a far larger copy.
+  expect_picture_or_refusal(
+    weights.square(),
+    tile_at(outer + List.filled(depth, corner)),
+    left_share: F64(weights.left) / F64(weights.left + weights.right),
+    top_share: F64(weights.top) / F64(weights.bottom + weights.top),
+  )
+}
+
+test "no tile beside a weighted square is refused" (
+  weights: Weights,
+  corner: Quarter,
+  depth: Depth,
+  is_across: Bool,
+) {
+  set_time_limit(120s)
+
+  outward = Point(F64(1 - corner % 2 * 2), F64(corner / 2 * 2 - 1)) * 16.0
+  offset = if is_across { Point(outward.x, 0) } else { Point(0, outward.y) }
+  _ = Sampler(weights.square(), tile_at(List.filled(depth, corner)).panned(offset))
 }
