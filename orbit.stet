@@ -9,7 +9,7 @@ import ./geometry { Affine, Point }
 import ./shape { Shape }
 
 // The points are in the coordinates where the shape's enclosing circle is the unit circle.
-pub type Orbit { points: List<Point> }
+pub type Orbit { pub readonly points: List<Point> }
 
 // Every point starts on the shape. So no samples have to be thrown away while they approach it,
 // which could take any number of moves if a map barely shrinks.

@@ -4,11 +4,14 @@
 // of the regions that touch the window, chosen by its share of the shape's weight. That gives the
 // same densities inside the window, and wastes few samples.
 
+part edge, trial
+
 import random as seeded
 import ./geometry { Affine, Circle, Point }
 import ./grid { Grid }
 import ./lottery { Lottery }
 import ./orbit { Orbit }
+import ./placement { Placement }
 import ./search { Region, Search, SearchProblem, covers, default_max_steps, shown_circle, sighting }
 import ./shape { Shape }
 import ./view { View }
@@ -57,7 +60,8 @@ spec fn Target.is_at(self, shape: Shape, view: View, path: [Int]) -> Bool {
 }
 
 // Makes a sampler whose grid is empty, and has a cell for each of the view's pixels. It fails
-// if `max_steps` is too few to aim samples well enough that they land in the window.
+// if `max_steps` is too few to aim samples well enough that they land in the window, or if the
+// window shows the shape but a heavy part on its edge would take the samples.
 pub fn Sampler.new(take shape: Shape, view: View, max_steps: Size = default_max_steps) -> Sampler
     fails SearchProblem {
   claim if succeeds { result.grid.recorded == 0 }
@@ -126,9 +130,14 @@ fn checked(number: F64) -> F64 fails BadRandomNumber {
 // The first round of tightening takes a few milliseconds, and isn't counted against `max_steps`.
 const first_round_steps = 100_000
 
+// Nor is the last round, at the window's very edge. Along a seam, each halving of the regions
+// doubles their number, so more steps would gain next to nothing.
+const edge_round_steps = 400_000
+
 // Returns the regions to aim at. If they reach too far past the window, hardly any sample lands in
 // it, and a blank grid would pass for an empty window. So they're split in longer and longer rounds
-// until enough samples land, or until all that can miss is at the window's very edge.
+// until enough samples land, or until all that can miss is at the window's very edge. If that edge
+// takes the samples from a window that shows the shape, it gets a round of its own.
 fn well_aimed(shape: Shape, view: View, max_steps: Size) -> List<Region> fails SearchProblem {
   claim if succeeds {
     every region in result { region.is_true(shape, view) }
@@ -148,31 +157,32 @@ fn well_aimed(shape: Shape, view: View, max_steps: Size) -> List<Region> fails S
   var search = Search(shape, view, max_steps)
   var regions = tightened(shape, view, search.roots(), first_margin, first_round_steps)
   var round_steps = first_round_steps, steps_left = max_steps - search.steps
-  while not regions.all(region => is_tight(region.circle, view, later_margin))
-      and not enough_land(shape, view, regions, trials: round_steps / 20) {
+  var trial = Trial(shape, view, regions, samples: round_steps / 20)
+  while not trial.has_enough()
+      and not regions.all(region => is_tight(region.circle, view, later_margin)) {
     if steps_left <= 0 { fail :too_many_steps(max_steps) }
     round_steps *= 4
     regions = tightened(shape, view, regions, later_margin, min(round_steps, steps_left))
     steps_left -= round_steps
+    trial = Trial(shape, view, regions, samples: round_steps / 20)
   }
 
+  if not is_starved(shape, view, regions, trial, max_steps) { return regions }
+  finest_margin = clear_factor * blur(regions)
+  regions = tightened(shape, view, regions, finest_margin, edge_round_steps)
+  if not enough_truly_land(shape, view, regions) { fail :crowded_edge }
   regions
 }
 
-// Whether one in a hundred trial samples lands in the window. They're never recorded, so they don't
-// need the caller's numbers.
-fn enough_land(shape: Shape, view: View, regions: [Region], trials: Int) -> Bool {
-  var aim = Aim(shape, regions), rng = seeded.new(0), landed = 0
+// Whether the window shows the shape, and yet too few samples land in it.
+fn is_starved(shape: Shape, view: View, regions: [Region], trial: Trial, max_steps: Size) -> Bool
+    fails SearchProblem {
+  proved require every region in regions { region.is_true(shape, view) }
 
-  // The orbit starts at a fixed point, which is just where people zoom, so it first gets to wander.
-  for turn in 0..2 * trials {
-    point = aim.next(shape, turn, () => rng.float())
-    if turn >= trials and 0.0 <= point.x < F64(view.width) and 0.0 <= point.y < F64(view.height) {
-      landed += 1
-    }
-  }
-
-  landed >= trials / 100
+  if trial.has_enough() { return false }
+  is_shown = shows_shape(shape, view, regions, max(max_steps, edge_round_steps))
+    else fail :too_many_steps(max_steps)
+  is_shown and not enough_truly_land(shape, view, regions)
 }
 
 // Splits the regions that reach over `margin` pixels outside the window, starting with the

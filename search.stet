@@ -21,7 +21,7 @@ pub const default_max_steps = 10_000_000
 // Floats take over when a region's size and position are below 2^float_bits pixels.
 const float_bits = 25
 
-pub type SearchProblem = too_many_steps(Int) | too_fine
+pub type SearchProblem = too_many_steps(Int) | too_fine | crowded_edge
 
 SearchProblem is Shown {
   fn text(self) -> Text {
@@ -29,6 +29,7 @@ SearchProblem is Shown {
       :too_many_steps(limit) => "the search needs more than max_steps, which is {limit}"
       :too_fine =>
         "max_radius has to be above zero and above the rounding error, so zoom in instead"
+      :crowded_edge => "a heavy part on the window's edge takes the samples, so moving the window a little may help"
     }
   }
 }
