@@ -45,6 +45,37 @@ fn shows_shape(shape: Shape, view: View, regions: [Region], steps: Size) -> Bool
   false
 }
 
+// A copy inside a region, with the parts that lead to it from there, and its map to pixels.
+type Descent { parts: List<Int>, map: Affine, menu: Int }
+
+// A part that barely shrinks could otherwise make each descent take millions of steps.
+const deepest_descent = 200
+
+// Goes into smaller and smaller copies, chosen by their weights, until one is off the window's
+// edges or is nearly as thin as `error`. So a seam on an edge is left to one side of the copy.
+fn descend(shape: Shape, view: View, region: Region, error: F64, edit rng: seeded.Rng) -> Descent {
+  var inner = Descent { parts: [], map: region.placement.map, menu: region.lineage.menu }
+  while inner.parts.size < deepest_descent
+      and axes(inner.map, view).any(axis => axis.crosses_edge(error)) {
+    menu = shape.menus[inner.menu]
+    part = menu.parts[menu.lottery.draw(rng.float())]
+    inner.parts.push(part)
+    inner.map = inner.map.after(shape.steps[part])
+    inner.menu = shape.menu_after[part]
+  }
+
+  inner
+}
+
+// Whether a sample is within `error` of an edge, and the small copy that it's in lies beyond that
+// edge. `to_middle` leads from the sample to the copy's middle, before `map` takes them to pixels.
+// Rounding may hide which side a copy is on, but not which way it extends. One that's flat along
+// the edge extends neither way, so its samples are truly on the edge.
+fn is_from_outside(view: View, map: Affine, sample: Point, to_middle: Point, error: F64) -> Bool {
+  [across, down] = axes(map, view)
+  across.leads_out(sample.x, to_middle, error) or down.leads_out(sample.y, to_middle, error)
+}
+
 // Returns how far a pixel position is from the window's nearest edge. It's negative outside.
 fn depth_in(view: View, point: Point) -> F64 {
   min(min(point.x, F64(view.width) - point.x), min(point.y, F64(view.height) - point.y))
@@ -67,4 +98,15 @@ fn axes(map: Affine, view: View) -> [Axis; 2] {
     Axis { row: Point(map.xx, map.xy), center: map.dx, end: F64(view.width) },
     Axis { row: Point(map.yx, map.yy), center: map.dy, end: F64(view.height) },
   ]
+}
+
+fn Axis.crosses_edge(self, error: F64) -> Bool {
+  reach = @row.length()
+  reach > clear_factor * error and min(@center.abs(), (@center - @end).abs()) <= reach + error
+}
+
+fn Axis.leads_out(self, position: F64, direction: Point, error: F64) -> Bool {
+  change = @row.x * direction.x + @row.y * direction.y
+  change.abs() > @row.length() / clear_factor
+    and if change < 0.0 { position <= error } else { position >= @end - error }
 }

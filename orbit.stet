@@ -53,3 +53,21 @@ pub fn Orbit.advance(edit self, shape: Shape, menu: Int, number: F64) -> Point {
   @points[menu] = point
   point
 }
+
+// Returns a point for each menu that's amid its parts, whatever their weights. It's an average of
+// points of the shape, so it's on any line that they're all on.
+pub fn middles(shape: Shape) -> List<Point> {
+  var points = Orbit(shape).points
+  for _ in 0..32 {
+    points = shape.menus.map(menu => {
+      var total = Point(0, 0)
+      for part in menu.parts {
+        total += shape.steps[part].apply(points[shape.menu_after[part]])
+      }
+
+      total / F64(menu.parts.size)
+    })
+  }
+
+  points
+}

@@ -18,3 +18,12 @@ test "every point is on the shape from the start, and stays on it" (moves: List<
     }
   }
 }
+
+test "a middle is the average of a menu's points, with no regard to their weights" {
+  shape = Shape([
+    Part { name: "light", map: Affine.scaling(0.5, toward: Point(2, 1)), weight: 1.0 },
+    Part { name: "heavy", map: Affine.scaling(0.5, toward: Point(4, 1)), weight: 1e9 },
+  ])
+  middle = middles(shape)[whole_menu] * shape.bounds.radius + shape.bounds.center
+  expect (middle - Point(3, 1)).length() < 1e-6
+}

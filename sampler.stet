@@ -10,7 +10,7 @@ import random as seeded
 import ./geometry { Affine, Circle, Point }
 import ./grid { Grid }
 import ./lottery { Lottery }
-import ./orbit { Orbit }
+import ./orbit { Orbit, middles }
 import ./placement { Placement }
 import ./search { Region, Search, SearchProblem, covers, default_max_steps, shown_circle, sighting }
 import ./shape { Shape }
@@ -115,11 +115,17 @@ fn Aim.new(shape: Shape, regions: [Region]) -> Aim {
 
 // Returns the pixel position of a sample, given how many came before it.
 fn Aim.next<E>(edit self, shape: Shape, turn: Int, random: fn() -> F64 fails E) -> Point fails E {
+  at = @choose(shape, turn, random)
+  target = @targets[at]
+  target.to_pixels.apply(@orbit.advance(shape, target.menu, random()))
+}
+
+// Returns the position of the next sample's target.
+fn Aim.choose<E>(edit self, shape: Shape, turn: Int, random: fn() -> F64 fails E) -> Int fails E {
   // A menu that no target has still feeds the others, so each one gets a turn.
   if shape.menus.size > 1 { _ = @orbit.advance(shape, turn % shape.menus.size, random()) }
 
-  target = @targets[@lottery.draw(random())]
-  target.to_pixels.apply(@orbit.advance(shape, target.menu, random()))
+  @lottery.draw(random())
 }
 
 fn checked(number: F64) -> F64 fails BadRandomNumber {
@@ -174,15 +180,21 @@ fn well_aimed(shape: Shape, view: View, max_steps: Size) -> List<Region> fails S
   regions
 }
 
-// Whether the window shows the shape, and yet too few samples land in it.
+// Whether the window shows the shape, and yet too few samples truly land in it.
 fn is_starved(shape: Shape, view: View, regions: [Region], trial: Trial, max_steps: Size) -> Bool
     fails SearchProblem {
   proved require every region in regions { region.is_true(shape, view) }
 
-  if trial.has_enough() { return false }
-  is_shown = shows_shape(shape, view, regions, max(max_steps, edge_round_steps))
-    else fail :too_many_steps(max_steps)
-  is_shown and not enough_truly_land(shape, view, regions)
+  steps = max(max_steps, edge_round_steps)
+  if trial.has_enough() {
+    // This grid isn't blank, so it's only given up for a point that was found.
+    trial.is_in_doubt()
+      and not enough_truly_land(shape, view, regions)
+      and shows_shape(shape, view, regions, steps) == true
+  } else {
+    is_shown = shows_shape(shape, view, regions, steps) else fail :too_many_steps(max_steps)
+    is_shown and not enough_truly_land(shape, view, regions)
+  }
 }
 
 // Splits the regions that reach over `margin` pixels outside the window, starting with the

@@ -3,17 +3,25 @@
 
 part of sampler
 
-type Trial { samples: Int, landed: Int = 0 }
+type Trial {
+  samples: Int,
+  landed: Int = 0,
+  // Those that landed so near an edge that they may belong outside it.
+  on_edge: Int = 0,
+}
 
 fn Trial.new(shape: Shape, view: View, regions: [Region], samples: Int) -> Trial {
   var trial = Trial { samples }
   if regions.is_empty() { return trial }
 
-  // The orbit starts at a fixed point, which is just where people zoom, so it first gets to wander.
-  var aim = Aim(shape, regions), rng = seeded.new(0)
-  for turn in 0..2 * samples {
+  var rng = seeded.new(0), aim = warmed_up(shape, regions, samples, edit rng)
+  error = blur(regions)
+  for turn in samples..2 * samples {
     point = aim.next(shape, turn, () => rng.float())
-    if turn >= samples and lands(point, view) { trial.landed += 1 }
+    if lands(point, view) {
+      trial.landed += 1
+      if depth_in(view, point) <= error { trial.on_edge += 1 }
+    }
   }
 
   trial
@@ -21,11 +29,49 @@ fn Trial.new(shape: Shape, view: View, regions: [Region], samples: Int) -> Trial
 
 fn Trial.has_enough(self) -> Bool { @landed >= @samples / 100 }
 
-// A longer trial, for when a refusal depends on it. It asks for a little under one in a hundred, so
-// that chance doesn't turn away an aim that has that many.
+fn Trial.is_in_doubt(self) -> Bool { @on_edge > @landed / 100 }
+
+// The orbit starts at a fixed point, which is just where people zoom, so it first gets to wander.
+fn warmed_up(shape: Shape, regions: [Region], turns: Int, edit rng: seeded.Rng) -> Aim {
+  var aim = Aim(shape, regions)
+  for turn in 0..turns { _ = aim.next(shape, turn, () => rng.float()) }
+  aim
+}
+
+// A closer trial ends when this many samples have landed. It may take a little over a hundred times
+// as many, so that chance doesn't turn away an aim that lands one in a hundred.
+const wanted_hits = 1000
+const most_samples = 112 * wanted_hits
+
+// A slower and closer trial, which leaves out the samples that are only rounded in from outside.
+// Those draw a false line along the edge, so it also allows no more than one to twenty true ones.
 fn enough_truly_land(shape: Shape, view: View, regions: [Region]) -> Bool {
-  trial = Trial(shape, view, regions, samples: 100_000)
-  trial.landed >= trial.samples / 112
+  var rng = seeded.new(0), aim = warmed_up(shape, regions, first_round_steps / 20, edit rng)
+  var landed = 0, rounded_in = 0
+  error = blur(regions)
+  middle_of = middles(shape)
+  for turn in 0..most_samples {
+    region = regions[aim.choose(shape, turn, () => rng.float())]
+    inner = descend(shape, view, region, error, edit rng)
+    start = aim.orbit.advance(shape, inner.menu, rng.float())
+
+    // The steps are applied one at a time, so that the point is rounded as a real sample is.
+    var point = start
+    for part in reverse inner.parts { point = shape.steps[part].apply(point) }
+    point = region.placement.map.apply(point)
+    if not lands(point, view) { continue }
+
+    if is_from_outside(view, inner.map, point, middle_of[inner.menu] - start, error) {
+      rounded_in += 1
+    } else {
+      landed += 1
+    }
+
+    if rounded_in > wanted_hits / 20 { return false }
+    if landed == wanted_hits { return true }
+  }
+
+  false
 }
 
 fn lands(point: Point, view: View) -> Bool {

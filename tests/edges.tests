@@ -2,7 +2,7 @@
 
 import fractal { Affine, Grid, Part, Point, Sampler, Shape, View, default_max_steps }
 import random
-import ./samples { square }
+import ./samples { fern, square }
 
 const tile = F64(1).ldexp(-20)
 
@@ -79,6 +79,26 @@ test "a shape that lies along the top edge keeps its grid" {
   dust = Shape(ends.map(end => Part { name: "{end}", map: Affine.scaling(1.0 / 3.0, toward: end) }))
   grid = grid_of(dust, View(Point(0.5, -0.5), 1.0, 64, 64))
   expect grid.counts[..64].sum() == 100_000 and fingerprint(grid) == 310_827_808
+}
+
+test "so does one whose samples pile up on an edge from inside, or lie flat along it" {
+  expect fingerprint(grid_of(square([1e6, 1, 1e6, 1]), right_of_seam())) == 850_506_994
+  expect fingerprint(grid_of(fern(), View(Point(0.5, 1), 1.0, 64, 64))) == 418_665_885
+
+  // This edge is on a seam inside the copies that samples are aimed at.
+  on_small_seam = right_of_seam().panned(Point(-1.0 / 16.0, 0))
+  expect fingerprint(grid_of(square([99, 1, 99, 1]), on_small_seam)) == 128_364_364
+}
+
+test "so does a tile beside the square, even if samples are rounded into it" {
+  beside = View(Point(1.0 + tile / 2.0, 0.25 + tile / 2.0), tile, 64, 64)
+  expect fingerprint(grid_of(square([1, 9, 1, 9]), beside, max_steps: 1000)) == 213_274_327
+}
+
+test "a heavy seam that's a thousandth of a pixel away leaves the tile its picture" {
+  grid = grid_of(square([3, 1, 3, 1]), left_of_seam().panned(Point(0.001, 0)))
+  expect grid.outside < 1000
+  expect F64(grid.counts.chunks(64).list().sum(row => row[..32].sum())).is_near(75_000, 1500)
 }
 
 type Weight = Int where 1 <= it <= 9
