@@ -2,6 +2,10 @@
 
 part of sampler
 
+// What's outside the window by less than this many pixels is at its very edge, where `max_steps`
+// isn't spent. With no margin at all, a shape that lies along an edge would be split forever.
+fn edge_margin(view: View) -> F64 { F64(min(view.width, view.height)) / 4096.0 }
+
 // A length is clear of rounding if it's this many times the error.
 const clear_factor = 1024.0
 

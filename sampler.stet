@@ -155,10 +155,8 @@ fn well_aimed(shape: Shape, view: View, max_steps: Size) -> List<Region> fails S
     }
   }
 
-  // With no margin at all, a shape that lies along an edge would be split forever.
-  side = F64(min(view.width, view.height))
-  first_margin = side / 16.0
-  later_margin = side / 4096.0
+  first_margin = F64(min(view.width, view.height)) / 16.0
+  later_margin = edge_margin(view)
 
   var search = Search(shape, view, max_steps)
   var regions = tightened(shape, view, search.roots(), first_margin, first_round_steps)
@@ -166,7 +164,15 @@ fn well_aimed(shape: Shape, view: View, max_steps: Size) -> List<Region> fails S
   var trial = Trial(shape, view, regions, samples: round_steps / 20)
   while not trial.has_enough()
       and not regions.all(region => is_tight(region.circle, view, later_margin)) {
-    if steps_left <= 0 { fail :too_many_steps(max_steps) }
+    if steps_left <= 0 {
+      // More steps would only lead to the last round.
+      if trial.is_crowded() and shows_shape(shape, view, regions, edge_round_steps) == true {
+        break
+      }
+
+      fail :too_many_steps(max_steps)
+    }
+
     round_steps *= 4
     regions = tightened(shape, view, regions, later_margin, min(round_steps, steps_left))
     steps_left -= round_steps

@@ -8,6 +8,8 @@ type Trial {
   landed: Int = 0,
   // Those that landed so near an edge that they may belong outside it.
   on_edge: Int = 0,
+  // Those that missed by no more than `edge_margin`.
+  near_misses: Int = 0,
 }
 
 fn Trial.new(shape: Shape, view: View, regions: [Region], samples: Int) -> Trial {
@@ -21,6 +23,8 @@ fn Trial.new(shape: Shape, view: View, regions: [Region], samples: Int) -> Trial
     if lands(point, view) {
       trial.landed += 1
       if depth_in(view, point) <= error { trial.on_edge += 1 }
+    } else if depth_in(view, point) >= -edge_margin(view) {
+      trial.near_misses += 1
     }
   }
 
@@ -30,6 +34,9 @@ fn Trial.new(shape: Shape, view: View, regions: [Region], samples: Int) -> Trial
 fn Trial.has_enough(self) -> Bool { @landed >= @samples / 100 }
 
 fn Trial.is_in_doubt(self) -> Bool { @on_edge > @landed / 100 }
+
+// Whether too few would land even if the only misses left were the near ones.
+fn Trial.is_crowded(self) -> Bool { @near_misses > 100 * (@landed + 1) }
 
 // The orbit starts at a fixed point, which is just where people zoom, so it first gets to wander.
 fn warmed_up(shape: Shape, regions: [Region], turns: Int, edit rng: seeded.Rng) -> Aim {

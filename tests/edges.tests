@@ -101,6 +101,31 @@ test "a heavy seam that's a thousandth of a pixel away leaves the tile its pictu
   expect F64(grid.counts.chunks(64).list().sum(row => row[..32].sum())).is_near(75_000, 1500)
 }
 
+test "a heavy seam is noticed where copies get thin faster than they get short" {
+  // There are four columns and two rows, and the last column is the heavy one.
+  shape = Shape(List.filled_by(8, i => Part {
+    name: "{i}",
+    map: Affine { xx: 0.25, yy: 0.5, dx: F64(i % 4) / 4.0, dy: F64(i / 4) / 2.0 },
+    weight: if i % 4 == 3 { 97.0 } else { 1.0 },
+  }))
+
+  span = F64(1).ldexp(-each(6, 12, 20))
+  view = View(Point(0.5 + span / 2.0, 0.25), span, 64, 64)
+  expect_picture_or_refusal(shape, view, 0.02, max_steps: 20_000)
+}
+
+test "a tile on a heavy seam doesn't ask for more steps, even if they run out first" {
+  expect Sampler(square([3, 1, 3, 1]), left_of_seam(), max_steps: 1000) fails :crowded_edge
+
+  tall = View(Point(0.5 - tile / 2.0, 0.25), tile, 16, 4096)
+  expect Sampler(square([3, 1, 3, 1]), tall, max_steps: 100_000) fails :crowded_edge
+}
+
+test "a tile beside the square still does, since more would show that it's empty" {
+  beside = View(Point(-0.5, 0.5), 1.0, 64, 64)
+  expect Sampler(square([3, 1, 3, 1]), beside, max_steps: 1000) fails :too_many_steps(1000)
+}
+
 type Weight = Int where 1 <= it <= 9
 type Quarter = Int where 0 <= it <= 3
 type Quarters = List<Quarter> where it.size <= 3
