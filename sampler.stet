@@ -186,20 +186,19 @@ fn well_aimed(shape: Shape, view: View, max_steps: Size) -> List<Region> fails S
   regions
 }
 
-// Whether the window shows the shape, and yet too few samples truly land in it.
-fn is_starved(shape: Shape, view: View, regions: [Region], trial: Trial, max_steps: Size) -> Bool
-    fails SearchProblem {
+// Whether the window shows the shape, and yet too few samples truly land in it. If the first can't
+// be told, a grid that has samples is kept, and one that could pass for an empty window isn't.
+fn is_starved(shape: Shape, view: View, regions: [Region], trial: Trial, max_steps: Size) -> Bool {
   proved require every region in regions { region.is_true(shape, view) }
 
   steps = max(max_steps, edge_round_steps)
   if trial.has_enough() {
-    // This grid isn't blank, so it's only given up for a point that was found.
     trial.is_in_doubt()
       and not enough_truly_land(shape, view, regions)
       and shows_shape(shape, view, regions, steps) == true
   } else {
-    is_shown = shows_shape(shape, view, regions, steps) else fail :too_many_steps(max_steps)
-    is_shown and not enough_truly_land(shape, view, regions)
+    shows_shape(shape, view, regions, steps) != false
+      and not enough_truly_land(shape, view, regions)
   }
 }
 

@@ -126,6 +126,17 @@ test "a tile beside the square still does, since more would show that it's empty
   expect Sampler(square([3, 1, 3, 1]), beside, max_steps: 1000) fails :too_many_steps(1000)
 }
 
+test "a shape has to reach over a thousandth of the way in before a blank grid is given up" {
+  // The square's light side pokes into this window, and nearly all the weight stays outside.
+  shape = square([1e4, 1, 1e4, 1])
+  beside = View(Point(1.5, 0.5), 1.0, 1000, 1000)
+  expect grid_of(shape, beside.panned(Point(0.95, 0))).counts.sum() < 100
+
+  // Circles can't settle a reach of exactly a thousandth, however many steps they're given.
+  poked = beside.panned(Point(each(1.0, 1.05), 0))
+  expect_picture_or_refusal(shape, poked, left_share: 1.0, max_steps: 500_000)
+}
+
 type Weight = Int where 1 <= it <= 9
 type Quarter = Int where 0 <= it <= 3
 type Quarters = List<Quarter> where it.size <= 3
