@@ -11,6 +11,8 @@ const clear_factor = 1024.0
 
 // Returns how many pixels rounding may move a point of any of the regions.
 fn blur(regions: [Region]) -> F64 {
+  claim result >= 0.0
+
   var largest = 0.0
   for region in regions {
     if region.placement.error > largest { largest = region.placement.error }
