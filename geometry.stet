@@ -178,11 +178,12 @@ pub proof fn stretch_bounds_a_similarity(map: Affine) {
   }
 }
 
-// A quarter turn only swaps numbers and changes their signs, and four give the same map back.
-pub proof fn quarter_turns_lose_nothing(map: Affine) {
-  require map.is_finite()
+// A quarter turn only swaps numbers and changes their signs, and four turns by any multiple of it
+// give the same map back.
+pub proof fn quarter_turns_lose_nothing(map: Affine, degrees: F64) {
+  require map.is_finite(), degrees % 90.0 == 0.0
 
   claim map.turned(90.0)
     == Affine { xx: -map.yx, xy: -map.yy, yx: map.xx, yy: map.xy, dx: -map.dy, dy: map.dx }
-  claim map.turned(90.0).turned(90.0).turned(90.0).turned(90.0) == map
+  claim map.turned(degrees).turned(degrees).turned(degrees).turned(degrees) == map
 }
