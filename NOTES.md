@@ -1,5 +1,10 @@
 # Notes
 
+## Open questions
+- **How faint may a false line be?** A window can get enough true samples, and also some that are
+  rounded onto its edge from outside. Here its densities count as right, and it keeps its grid, up
+  to about one of those for twenty true ones. A stricter limit would refuse more tiles.
+
 ## Rules that must always hold
 1. A transformation that fails to shrink in every direction is refused, by name.
 2. No point of my shape lies outside the circle that I'm given.
@@ -8,8 +13,8 @@
    that I forbade it to follow.
 5. The counts in a density grid, plus the samples that fell outside it, equal the samples recorded.
 6. A fitted map takes each corner of my base triangle to the corner that I placed.
-7. A grid isn't blank just because its samples were aimed past the window's very edge. The sampler
-   fails instead.
+7. If my window shows the shape, I get a grid with samples in it or a failure, and never a blank
+   grid that passes for an empty window. README.md says when a window shows the shape.
 8. Turning a map by a whole number of quarter turns loses nothing, so four of them give the same
    map back.
 
@@ -32,10 +37,14 @@
 - For the default weight, a copy counts as at least a quarter as wide as it's long. A part that's a
   single point weighs next to nothing, so it's only sampled where nothing heavier could be.
 - A sampler judges its aim by trial samples from a fixed seed, which it doesn't record. Its first
-  100,000 steps of narrowing that aim don't count against `max_steps`. If the steps run out, it
-  fails even for a window that more steps would show to be empty.
-- What's outside the window by less than 1/4096 of its shorter side may still get its share of
-  samples. So a far heavier part that's right on the edge can take them all, with no failure.
+  100,000 steps of narrowing that aim don't count against `max_steps`, and nor do a last 400,000 at
+  the window's very edge. If the steps run out, it fails even for a window that more steps would
+  show to be empty. It fails with `too_many_steps` unless its trial shows that the edge is at fault.
+- Telling whether a window shows the shape may take `max_steps` more, or 400,000 if that's larger.
+  If that doesn't settle it, as for a side that's exactly a thousandth of the way in, the window
+  counts as showing the shape only if under one sample in a hundred lands.
+- A part that ends within rounding of an edge counts as ending on it, and one that lies flat within
+  rounding of an edge counts as lying on it. Rounding is usually under a millionth of a pixel.
 - A pixel has its left and top edges. A sample that's on an edge may be rounded to either side.
 - A random number outside 0 to 1 fails the call, and the samples before it are kept. None is asked
   for if nothing touches the window.

@@ -48,6 +48,8 @@ Pieces and grids are in pixels, with y pointing down, and the plane's y points u
 
 Samples are aimed at the window, so usually most land in it, at any zoom. If not even one in a hundred would, `Sampler` spends more of its `max_steps` on aiming, which can take seconds, and fails with `too_many_steps` if they run out. `grid.outside` therefore counts misses, and doesn't measure the rest of the shape. `sampler.log_share()` says how much of the shape is being sampled.
 
+A window shows the shape if some point of the shape is inside it by more than a thousandth of its shorter side. Then either about one sample in a hundred or more lands, with the right densities, or `Sampler` fails. Samples that are only rounded onto the edge from outside don't count. If a far heavier part is right on the edge, as at a seam of a weighted square, the failure is `crowded_edge`. Don't give it more steps, but try moving the window a little away from that part. A window that's only beside the shape, or that the shape only grazes, doesn't fail that way.
+
 No samples are thrown away, and they start from a fixed point. So if the heavy parts barely shrink, the first ones leave a trail: about 2,000 of them for parts that scale by 0.999, and about 22,000 for 0.9999.
 
 Copies that overlap or are squashed flat, as on a fern's stem, can put billions of pieces in a zoomed window. A search then fails with `too_many_steps`, and never returns just some of them. Its `max_steps` is ten million unless you pass another. In a deep zoom, those can take half a minute or more, so an interactive program should pass fewer.
@@ -55,12 +57,15 @@ Copies that overlap or are squashed flat, as on a fern's stem, can put billions 
 On one core, a piece takes about 0.1 µs and a sample 30 ns, or several times that in a grid of gigabytes. Reaching a zoom of 1e300 takes about 0.1 s. A view never rounds, so its cost grows with the square of its history: 40,000 calls of `zoomed` take 11 s in all, and `view_of` takes 3 s for 16,000 names.
 
 ## What's proved
-Each proof is about calls that return, and takes floats as they really round. None says that a call can't panic. None says that a search succeeds, either: when it fails with `too_many_steps` or `too_fine` is only tested.
+Each proof is about calls that return, and takes floats as they really round. None says that a call can't panic. None says that a search succeeds, either: when it fails with `too_many_steps`, `too_fine` or `crowded_edge` is only tested.
 
 **Shrinking**
 - A shape has no map whose `stretch()` is 1 or more. If the maps are finite, it's refused as not shrinking exactly when one has such a stretch, and the name is that of such a part.
 - No part of a shape lengthens any line by as much as one part in 1e14. That's because `stretch()` understates by less than that, give or take 1e-18 on the squared length of a unit line. This is for a matrix whose numbers are within ±2, as an accepted one's are.
 - A scaled rotation or reflection whose stretch is below 1 shrinks, with no allowance at all. For other maps, that last part in 1e14 is only tested.
+
+**Turning**
+- Turning a finite map by 90 degrees only swaps its numbers and changes their signs. Four turns by the same multiple of 90 degrees give the same map back. What a single turn by another multiple gives is only tested.
 
 **Pieces**
 - No piece that `pieces` returns has a radius above `max_radius`.
@@ -83,6 +88,6 @@ These are compared with a model in exact arithmetic:
 - Each piece's circle holds the true one, no piece whose true circle touches the window is missing, and none is split more than it has to be. That includes deep zooms where restricted copies meet, and shapes from about 1e-120 to 1e307 across.
 - A fitted map takes each corner to where it was placed, apart from the rounding of its six numbers.
 
-These are tested against known answers: that valid shapes are accepted, the other refusals, moving and framing views, `piece.place`, the pixel that a sample lands in, densities, and that enough samples land in the window. `each_piece` takes the same steps as `pieces`, and is tested to give the same pieces.
+These are tested against known answers: that valid shapes are accepted, the other refusals, moving and framing views, `piece.place`, the pixel that a sample lands in, densities, that enough samples land in a window that shows the shape or else it's refused, and that one beside the shape isn't. `each_piece` takes the same steps as `pieces`, and is tested to give the same pieces.
 
 Some things are only checked at run time, by a panic: that `count_at` is given a pixel of the grid, and that indexes and sums are in range.
