@@ -121,6 +121,12 @@ test "a tile on a heavy seam doesn't ask for more steps, even if they run out fi
   expect Sampler(square([3, 1, 3, 1]), tall, max_steps: 100_000) fails :crowded_edge
 }
 
+test "nor does a strip that's too long to split every copy along it" {
+  span = tile.ldexp(-24)
+  strip = View(Point(0.5 - span / 2.0, 0.25 + tile / 2.0), span, 2, 1 << 20)
+  expect Sampler(square([3, 1, 3, 1]), strip, max_steps: 1_000_000) fails :crowded_edge
+}
+
 test "a tile beside the square still does, since more would show that it's empty" {
   beside = View(Point(-0.5, 0.5), 1.0, 64, 64)
   expect Sampler(square([3, 1, 3, 1]), beside, max_steps: 1000) fails :too_many_steps(1000)
@@ -175,6 +181,25 @@ test "any tile of a weighted square has the right densities, or else is refused"
     left_share: F64(weights.left) / F64(weights.left + weights.right),
     top_share: F64(weights.top) / F64(weights.bottom + weights.top),
   )
+}
+
+type Doublings = Int where 1 <= it <= 24
+
+test "a strip of any length along a heavy seam isn't just a line" (
+  doublings: Doublings,
+  is_upright: Bool,
+) {
+  set_time_limit(120s)
+
+  length = 1 << doublings
+  pixel = F64(1).ldexp(-45)
+  if is_upright {
+    strip = View(Point(0.5 + pixel, 0.3), 2.0 * pixel, 2, length)
+    expect_picture_or_refusal(square([1, 9, 1, 9]), strip, 0.1, max_steps: 100_000)
+  } else {
+    strip = View(Point(0.3, 0.5 - pixel), F64(length) * pixel, length, 2)
+    expect_picture_or_refusal(square([9, 9, 1, 1]), strip, 0.5, 0.1, max_steps: 100_000)
+  }
 }
 
 test "no tile beside a weighted square is refused" (
