@@ -26,12 +26,32 @@ fn blur(regions: [Region]) -> F64 {
 fn shows_shape(shape: Shape, view: View, regions: [Region], steps: Size) -> Bool? {
   proved require every region in regions { region.is_true(shape, view) }
 
+  if finds_point(shape, view, regions, steps) is some(answer) { return answer }
+
+  // Too many copies line a long window to split them all, but a few may do to find a point. Those
+  // are drawn from the roots, since nearly all of `regions` are on the heavy side of a seam.
+  var search = Search(shape, view, steps)
+  roots = search.roots() catch _ { return none }
+  if finds_point(shape, view, roots, steps, breadth: 1000) == true { true } else { none }
+}
+
+// Looks for such a point in smaller and smaller copies, and returns none if `steps` runs out. Given
+// a `breadth`, it splits only about that many in each round, and so it may miss one.
+fn finds_point(
+  shape: Shape,
+  view: View,
+  regions: [Region],
+  steps: Size,
+  breadth: Size? = none,
+) -> Bool? {
+  proved require every region in regions { region.is_true(shape, view) }
+
   inset = F64(min(view.width, view.height)) / 1000.0
   on_shape = Orbit(shape).points
-  var search = Search(shape, view, steps)
+  var search = Search(shape, view, steps), rng = seeded.new(0)
   var pending = regions.filter(region => may_reach(region.placement, view, inset))
 
-  // Each round looks at a point of every region, and then splits them all.
+  // Each round looks at a point of every region, and then splits them.
   while not pending.is_empty() {
     invariant every region in pending { region.is_true(shape, view) }
 
@@ -42,6 +62,7 @@ fn shows_shape(shape: Shape, view: View, regions: [Region], steps: Size) -> Bool
     for region in pending {
       invariant every inner in copies { inner.is_true(shape, view) }
 
+      if breadth is some(few) and rng.below(pending.size) >= few { continue }
       search.split(region, edit copies) catch _ { return none }
     }
 

@@ -35,8 +35,8 @@ fn Trial.has_enough(self) -> Bool { @landed >= @samples / 100 }
 
 fn Trial.is_in_doubt(self) -> Bool { @on_edge > @landed / 100 }
 
-// Whether too few would land even if the only misses left were the near ones.
-fn Trial.is_crowded(self) -> Bool { @near_misses > 100 * (@landed + 1) }
+// Whether too few would land clear of the edge, even if the only misses left were the near ones.
+fn Trial.is_crowded(self) -> Bool { @near_misses + @on_edge > 100 * (@landed - @on_edge + 1) }
 
 // The orbit starts at a fixed point, which is just where people zoom, so it first gets to wander.
 fn warmed_up(shape: Shape, regions: [Region], turns: Int, edit rng: seeded.Rng) -> Aim {
