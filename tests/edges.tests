@@ -127,6 +127,12 @@ test "nor does a strip that's too long to split every copy along it" {
   expect Sampler(square([3, 1, 3, 1]), strip, max_steps: 1_000_000) fails :crowded_edge
 }
 
+test "nor one so long that next to no samples come near it" {
+  pixel = F64(1).ldexp(-45)
+  strip = View(Point(0.5 + pixel, 0.3), 2.0 * pixel, 2, 1 << 24)
+  expect Sampler(square([1, 2, 1, 2]), strip, max_steps: 100_000) fails :crowded_edge
+}
+
 test "a tile beside the square still does, since more would show that it's empty" {
   beside = View(Point(-0.5, 0.5), 1.0, 64, 64)
   expect Sampler(square([3, 1, 3, 1]), beside, max_steps: 1000) fails :too_many_steps(1000)
@@ -187,18 +193,27 @@ type Doublings = Int where 1 <= it <= 24
 
 test "a strip of any length along a heavy seam isn't just a line" (
   doublings: Doublings,
+  weight: Weight,
   is_upright: Bool,
 ) {
   set_time_limit(120s)
 
   length = 1 << doublings
   pixel = F64(1).ldexp(-45)
+  heavy = F64(weight) + 1.0
+  light_share = 1.0 / (1.0 + heavy)
   if is_upright {
     strip = View(Point(0.5 + pixel, 0.3), 2.0 * pixel, 2, length)
-    expect_picture_or_refusal(square([1, 9, 1, 9]), strip, 0.1, max_steps: 100_000)
+    expect_picture_or_refusal(square([1, heavy, 1, heavy]), strip, light_share, max_steps: 100_000)
   } else {
     strip = View(Point(0.3, 0.5 - pixel), F64(length) * pixel, length, 2)
-    expect_picture_or_refusal(square([9, 9, 1, 1]), strip, 0.5, 0.1, max_steps: 100_000)
+    expect_picture_or_refusal(
+      square([heavy, heavy, 1, 1]),
+      strip,
+      0.5,
+      light_share,
+      max_steps: 100_000,
+    )
   }
 }
 
