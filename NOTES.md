@@ -39,10 +39,12 @@
 - A sampler judges its aim by trial samples from a fixed seed, which it doesn't record. Its first
   100,000 steps of narrowing that aim don't count against `max_steps`, and nor do a last 400,000 at
   the window's very edge. If the steps run out, it fails even for a window that more steps would
-  show to be empty. It fails with `too_many_steps` unless its trial shows that the edge is at fault.
-- Telling whether a window shows the shape may take `max_steps` more, or 400,000 if that's larger.
-  If that doesn't settle it, as for a side that's exactly a thousandth of the way in, the window
-  counts as showing the shape only if under one sample in a hundred lands.
+  show to be empty. It fails with `too_many_steps` unless its trials find the edge at fault, which
+  may take up to 1,600,000 more steps. That's an estimate, so a close call can get either failure.
+- Telling whether a window shows the shape may take up to three more searches, each of `max_steps`,
+  or of 400,000 if that's larger. If that doesn't settle it, as for a side that's exactly a
+  thousandth of the way in, the window counts as showing the shape only if under one sample in a
+  hundred lands.
 - A part that ends within rounding of an edge counts as ending on it, and one that lies flat within
   rounding of an edge counts as lying on it. Rounding is usually under a millionth of a pixel.
 - A pixel has its left and top edges. A sample that's on an edge may be rounded to either side.

@@ -21,6 +21,9 @@ fn blur(regions: [Region]) -> F64 {
   largest
 }
 
+// Where there are too many copies to split them all, a search follows this many at a time.
+const followed_copies = 1000
+
 // Whether some point of the shape is inside the window by more than a thousandth of its shorter
 // side, or none if `steps` is too few to tell. `regions` has to hold all that the window shows.
 fn shows_shape(shape: Shape, view: View, regions: [Region], steps: Size) -> Bool? {
@@ -32,7 +35,7 @@ fn shows_shape(shape: Shape, view: View, regions: [Region], steps: Size) -> Bool
   // are drawn from the roots, since nearly all of `regions` are on the heavy side of a seam.
   var search = Search(shape, view, steps)
   roots = search.roots() catch _ { return none }
-  if finds_point(shape, view, roots, steps, breadth: 1000) == true { true } else { none }
+  if finds_point(shape, view, roots, steps, breadth: followed_copies) == true { true } else { none }
 }
 
 // Looks for such a point in smaller and smaller copies, and returns none if `steps` runs out. Given
@@ -70,6 +73,38 @@ fn finds_point(
   }
 
   false
+}
+
+// Returns a sample of the regions that more steps would lead to. It's only good for a trial, since
+// it leaves most of them out.
+fn previewed(shape: Shape, view: View, regions: [Region]) -> List<Region> {
+  proved require every region in regions { region.is_true(shape, view) }
+
+  margin = edge_margin(view)
+  var search = Search(shape, view, edge_round_steps), rng = seeded.new(0)
+  var sample: List<Region> = regions
+  while not sample.all(region => is_tight(region.circle, view, margin)) {
+    invariant every region in sample { region.is_true(shape, view) }
+
+    lottery = Lottery(sample.map(region => region.lineage.log_share))
+    var copies = List<Region>()
+    for _ in 0..followed_copies {
+      invariant every inner in copies { inner.is_true(shape, view) }
+
+      // They're drawn by their weights, so each one stands for an equal share.
+      var drawn = sample[lottery.draw(rng.float())]
+      drawn.lineage.log_share = 0.0
+      if is_tight(drawn.circle, view, margin) {
+        copies.push(drawn)
+      } else {
+        search.split(drawn, edit copies) catch _ { return sample }
+      }
+    }
+
+    sample = copies
+  }
+
+  sample
 }
 
 // A copy inside a region, with the parts that lead to it from there, and its map to pixels.

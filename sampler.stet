@@ -166,10 +166,7 @@ fn well_aimed(shape: Shape, view: View, max_steps: Size) -> List<Region> fails S
       and not regions.all(region => is_tight(region.circle, view, later_margin)) {
     if steps_left <= 0 {
       // More steps would only lead to the last round.
-      if trial.is_crowded() and shows_shape(shape, view, regions, edge_round_steps) == true {
-        break
-      }
-
+      if is_edge_at_fault(shape, view, regions, trial) { break }
       fail :too_many_steps(max_steps)
     }
 
@@ -184,6 +181,17 @@ fn well_aimed(shape: Shape, view: View, max_steps: Size) -> List<Region> fails S
   regions = tightened(shape, view, regions, finest_margin, edge_round_steps)
   if not enough_truly_land(shape, view, regions) { fail :crowded_edge }
   regions
+}
+
+// Whether the window shows the shape, and its edge would take the samples after any number of
+// steps. A trial that lands nothing clear of the edge may be aimed too widely to tell.
+fn is_edge_at_fault(shape: Shape, view: View, regions: [Region], trial: Trial) -> Bool {
+  proved require every region in regions { region.is_true(shape, view) }
+
+  is_crowded = trial.is_crowded()
+    or (trial.landed == trial.on_edge
+      and Trial(shape, view, previewed(shape, view, regions), trial.samples).is_crowded())
+  is_crowded and shows_shape(shape, view, regions, edge_round_steps) == true
 }
 
 // Whether the window shows the shape, and yet too few samples truly land in it. If the first can't
