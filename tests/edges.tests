@@ -144,8 +144,10 @@ test "a shape has to reach over a thousandth of the way in before a blank grid i
   beside = View(Point(1.5, 0.5), 1.0, 1000, 1000)
   expect grid_of(shape, beside.panned(Point(0.95, 0))).counts.sum() < 100
 
-  // Circles can't settle a reach of exactly a thousandth, however many steps they're given.
-  poked = beside.panned(Point(each(1.0, 1.05), 0))
+  // Circles can't settle a reach of exactly a thousandth, however many steps they're given. In the
+  // narrower window, that reach stops just short of the heavy line at 1/1024.
+  narrower = View(Point(1.0 + 15.0 / 32.0, 0.5), 15.0 / 16.0, 1000, 1000)
+  poked = each(beside, narrower).panned(Point(each(1.0, 1.05), 0))
   expect_picture_or_refusal(shape, poked, left_share: 1.0, max_steps: 500_000)
 }
 
