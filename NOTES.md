@@ -1,9 +1,10 @@
 # Notes
 
 ## Open questions
-- **How faint may a false line be?** A window can get enough true samples, and also some that are
-  rounded onto its edge from outside. Here its densities count as right, and it keeps its grid, up
-  to about one of those for twenty true ones. A stricter limit would refuse more tiles.
+- **What should a picture do where there are no pieces of half a pixel?** A part that shrinks by
+  under about one in a million can build up more rounding than that, and `pieces` then fails with
+  `too_fine`. Here `refine` fails the same way, each time that it's called. The pixels that were
+  decided stay, and the rest stay undecided, since any other answer could break rule 9 or 10.
 
 ## Rules that must always hold
 1. A transformation that fails to shrink in every direction is refused, by name.
@@ -17,6 +18,11 @@
    grid that passes for an empty window. README.md says when a window shows the shape.
 8. Turning a map by a whole number of quarter turns loses nothing, so four of them give the same
    map back.
+9. A pixel of a picture that has a point of my shape in it is never called empty, at any zoom,
+   however few steps I've given.
+10. A covered pixel shows a real piece that touches it, and no earlier piece has a point there.
+11. What I've been told about a pixel never changes, and doesn't depend on how I shared out the
+    steps.
 
 ## Other rules
 - A transformation is always affine.
@@ -45,6 +51,8 @@
   or of 400,000 if that's larger. If that doesn't settle it, as for a side that's exactly a
   thousandth of the way in, the window counts as showing the shape only if under one sample in a
   hundred lands.
+- A window can get enough true samples, and also some that are rounded onto its edge from outside.
+  Its densities count as right, and it keeps its grid, up to about one of those for twenty true ones.
 - A part that ends within rounding of an edge counts as ending on it, and one that lies flat within
   rounding of an edge counts as lying on it. Rounding is usually under a millionth of a pixel.
 - A pixel has its left and top edges. A sample that's on an edge may be rounded to either side.
@@ -53,3 +61,6 @@
 - A base triangle whose corners are on one line is refused. A placed one may be flat or mirrored.
 - A view is from 1 to 2^24 pixels on each side. A grid takes 8 bytes for each, and one that doesn't
   fit in memory stops the program.
+- A picture's step is a look at one copy, and the first is at the whole shape. Its empty pixels are
+  all decided by its last step.
+- The depth of a name counts from 0, for the outermost. A piece has no name at a negative depth.
