@@ -60,6 +60,12 @@ pub fn Piece.ancestry(self) -> List<Text> {
   names
 }
 
+// Returns the name at one position in the ancestry, where 0 is the outermost, or none if it has no
+// such position.
+pub fn Piece.name_at(self, depth: Int) -> Text? {
+  @source.names[try @lineage.part_at(depth)]
+}
+
 // Returns the pixel position of this piece's copy of a point. To draw the piece as a triangle, pass
 // it each corner of the base.
 pub fn Piece.place(self, point: Point) -> Point {

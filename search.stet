@@ -53,6 +53,17 @@ pub data Lineage {
 
 pub fn Lineage.depth(self) -> Int { @link?.depth else 0 }
 
+// Returns the part at one position in the path. It takes a step for each part that's further in.
+pub fn Lineage.part_at(self, depth: Int) -> Int? {
+  if 0 <= depth < @depth() { part_above(@link, @depth() - 1 - depth) } else { none }
+}
+
+fn part_above(last: Frozen<Link>?, levels: Int) -> Int? {
+  var next = copy last
+  for _ in 0..levels { next = (try next).parent }
+  next?.part
+}
+
 pub spec fn Lineage.path(self) -> [Int] { path_of(@link) }
 
 // Whether this is a copy that the shape allows, with its true menu and depth.

@@ -184,6 +184,15 @@ test "pieces are labeled from the outside in, and can place the shape's points" 
   expect (pieces[5].place(Point(1, 0)) - Point(48, 48)).length() < 1e-9
 }
 
+test "a piece has each of its ancestry's names at that depth, and no other" (sketches: Sketches) {
+  shape = sketched(sketches)
+  for piece in shape.pieces(shape.view(width, height), each(6.0, 100.0)) {
+    names = piece.ancestry()
+    for depth in -2..names.size + 2 { expect piece.name_at(depth) == names.get(depth) }
+    expect piece.name_at(Int.min_value()) is none and piece.name_at(Int.max_value()) is none
+  }
+}
+
 test "a piece places a point where its ancestry's maps take it" (sketches: Sketches, x: i8, y: i8) {
   shape = sketched(sketches)
   view = View(shape.bounds.center, 2.0 * max(shape.bounds.radius, 1.0), width, height)
