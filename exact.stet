@@ -87,6 +87,18 @@ pub fn ExactPoint.times(self, factor: Exact) -> ExactPoint {
   ExactPoint { x: @x.times(factor), y: @y.times(factor) }
 }
 
+pub fn ExactPoint.dot(self, other: ExactPoint) -> Exact { @x.times(other.x).plus(@y.times(other.y)) }
+
+// Returns the higher top bit of the two numbers, or none if they're both zero.
+pub fn ExactPoint.top_bit(self) -> Int? {
+  [@x.top_bit(), @y.top_bit()].filter_map(bit => bit).max()
+}
+
+// Returns the point with both of its numbers divided by 2^shift.
+pub fn ExactPoint.to_floats(self, shift: Int) -> Point {
+  Point(@x.to_float(shift), @y.to_float(shift))
+}
+
 // Returns the floats that are nearest to the quotients, or none if one isn't finite.
 pub fn ExactPoint.ratio(self, divisor: Exact) -> Point? {
   Point(try @x.ratio(divisor), try @y.ratio(divisor))

@@ -18,6 +18,7 @@ pub Point is vector
 pub fn Point.new(x: F64, y: F64) -> Point { Point { x, y } }
 pub fn Point.is_finite(self) -> Bool { @x.is_finite() and @y.is_finite() }
 pub fn Point.length(self) -> F64 { @x.hypot(@y) }
+internal fn Point.dot(self, other: Point) -> F64 { @x * other.x + @y * other.y }
 
 pub data Circle { center: Point, radius: F64 }
 

@@ -135,3 +135,13 @@ fn overshoot(coordinate: Fraction, end: Fraction) -> Fraction {
     zero
   }
 }
+
+// Returns the column and row of the window's pixel that the map takes a point to, if there is one.
+pub fn pixel_of(map: Matrix, point: Point, width: Int, height: Int) -> (Int, Int)? {
+  at = product(map, matrix(Affine { dx: point.x, dy: point.y }))
+  x = try floor(at.rows[0][2])
+  y = try floor(at.rows[1][2])
+  if 0 <= x < width and 0 <= y < height { (x, y) } else { none }
+}
+
+fn floor(number: Fraction) -> Int? { number.top.shr(number.places).to_int() }
