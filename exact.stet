@@ -87,7 +87,9 @@ pub fn ExactPoint.times(self, factor: Exact) -> ExactPoint {
   ExactPoint { x: @x.times(factor), y: @y.times(factor) }
 }
 
-pub fn ExactPoint.dot(self, other: ExactPoint) -> Exact { @x.times(other.x).plus(@y.times(other.y)) }
+pub fn ExactPoint.dot(self, other: ExactPoint) -> Exact {
+  @x.times(other.x).plus(@y.times(other.y))
+}
 
 // Returns the higher top bit of the two numbers, or none if they're both zero.
 pub fn ExactPoint.top_bit(self) -> Int? {

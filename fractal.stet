@@ -4,6 +4,7 @@ pub module
 
 import ./geometry
 import ./grid
+import ./picture
 import ./sampler
 import ./search
 import ./shape
@@ -29,6 +30,9 @@ pub type AncestryProblem = shape.AncestryProblem
 pub type Piece = shape.Piece
 pub type SearchProblem = search.SearchProblem
 pub const default_max_steps = search.default_max_steps
+
+pub type Picture = picture.Picture
+pub type Pixel = picture.Pixel
 
 pub type Grid = grid.Grid
 pub type Sampler = sampler.Sampler

@@ -12,7 +12,16 @@ pub type Piece {
 }
 
 // What a piece needs of its shape.
-type Source { names: List<Text>, bounds: Circle }
+internal type Source { names: List<Text>, bounds: Circle }
+
+internal fn Source.new(shape: Shape) -> Source {
+  Source { names: shape.parts.map(part => part.name), bounds: shape.bounds }
+}
+
+internal fn Piece.new(take region: Region, take source: Frozen<Source>) -> Piece {
+  Region { placement: placed, circle, lineage } = take region
+  Piece { circle, from_unit_circle: placed.map, lineage, source }
+}
 
 // Whether this is a copy that the window shows, is where its path says, and has its shape's names.
 spec fn Piece.is_true(self, shape: Shape, view: View) -> Bool {
@@ -62,9 +71,7 @@ pub fn Piece.ancestry(self) -> List<Text> {
 
 // Returns the name at one position in the ancestry, where 0 is the outermost, or none if it has no
 // such position.
-pub fn Piece.name_at(self, depth: Int) -> Text? {
-  @source.names[try @lineage.part_at(depth)]
-}
+pub fn Piece.name_at(self, depth: Int) -> Text? { @source.names[try @lineage.part_at(depth)] }
 
 // Returns the pixel position of this piece's copy of a point. To draw the piece as a triangle, pass
 // it each corner of the base.
@@ -181,7 +188,7 @@ fn Walk.new(shape: Shape, view: View, max_radius: F64, max_steps: Size) -> Walk
 
   if not (max_radius > 0.0) { fail :too_fine }
 
-  source = Frozen.of(Source { names: shape.parts.map(part => part.name), bounds: shape.bounds })
+  source = Frozen.of(Source(shape))
   var search = Search(shape, view, max_steps)
   var pending = search.roots()
   pending.reverse()
@@ -214,10 +221,7 @@ fn Walk.next(edit self) -> Piece? fails SearchProblem {
       }
     }
 
-    if region.circle.radius <= @max_radius {
-      Region { placement: placed, circle, lineage } = take region
-      return Piece { circle, from_unit_circle: placed.map, lineage, source: @source }
-    }
+    if region.circle.radius <= @max_radius { return Piece(region, @source) }
 
     // A radius includes the error, which only grows, so splitting would never end.
     if region.placement.error > @max_radius { fail :too_fine }

@@ -6,7 +6,7 @@
 // A region that's far larger than the window has to be placed exactly, since the window sees only
 // its last digits. From there down, floats are enough, so depth only costs in proportion to itself.
 
-part sighting, proofs/search
+part cursor, sighting, proofs/search
 
 import ./exact { ExactAffine }
 import ./geometry { Affine, Circle, Point }
