@@ -76,6 +76,18 @@ pub fn Picture.is_finished(self) -> Bool {
   @open_count() == 0 or (@cursor.is_done() and not @is_too_fine)
 }
 
+// Returns the longest ancestry that the pieces of all the covered pixels begin with. It takes as long
+// as a piece's `ancestry` does, so ask for it once and not for each pixel.
+pub fn Picture.shared_ancestry(self) -> List<Text> {
+  // The pieces are in order, so those between the first and the last begin as both do.
+  var shared = (@pieces.first() else return []).ancestry()
+  last = @pieces[@pieces.size - 1].ancestry()
+  var depth = 0
+  while depth < shared.size and last.get(depth) == shared[depth] { depth += 1 }
+  shared.truncate(depth)
+  shared
+}
+
 // Goes on from where the last call stopped, until it's finished or has taken `steps` more. It only
 // fails if rounding leaves no pieces of half a pixel, and then so does every later call.
 pub fn Picture.refine(edit self, steps: Size) fails SearchProblem {

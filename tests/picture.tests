@@ -18,6 +18,7 @@ test "a window inside the square is covered by the parts that are there" {
   view = View(Point(0.375, 0.125), 0.125, 64, 64)
   picture = finished(plain_square(), view)
   expect kinds(picture) == (0, 0, 4096)
+  expect picture.shared_ancestry() == ["0", "1"]
 
   for (x, y, name) in [(10, 50, "0"), (50, 50, "1"), (10, 10, "2"), (50, 10, "3")] {
     expect name_at(picture, x, y, 2) == name
@@ -34,10 +35,12 @@ test "a window far from the shape starts undecided, and ends empty" {
 
   picture.refine(1)
   expect kinds(picture) == (0, 4096, 0) and picture.is_finished()
+  expect picture.shared_ancestry().is_empty()
 }
 
 test "the square's corner has the pixels whose left or top edge it's on, in a deep zoom" {
   picture = finished(plain_square(), View(Point(0, 0), F64(3).ldexp(-1001), 64, 64))
+  expect picture.shared_ancestry().join("") == "0".repeat(1000)
   for y in 0..64 {
     for x in 0..64 {
       if x >= 32 and y <= 32 { expect picture.pixel_at(x, y) is :covered(_) }

@@ -58,6 +58,7 @@ fn expect_as_model(shape: Shape, fixed_points: [Point], center: Point, scale: F6
   }
 
   expect kinds(picture) == (0, width * height - owners.size, owners.size)
+  expect picture.shared_ancestry() == shared_by_all(picture)
 
   // Where a piece has a point, the pixel has that piece or an earlier one.
   for at, piece in pieces {
@@ -65,6 +66,19 @@ fn expect_as_model(shape: Shape, fixed_points: [Point], center: Point, scale: F6
       expect owners.get(pixel) is some(owner) and owner <= at
     }
   }
+}
+
+fn shared_by_all(picture: Picture) -> List<Text> {
+  var ancestries = List<List<Text>>()
+  for y in 0..height {
+    for x in 0..width {
+      ancestries.push((picture.piece_at(x, y) else continue).ancestry())
+    }
+  }
+
+  var start = copy (ancestries.first() else return [])
+  while not ancestries.all(names => names.first_items(start.size) == start) { _ = start.pop() }
+  start
 }
 
 // Returns the pixels of a piece's copies of the fixed points.
@@ -139,6 +153,7 @@ test "what's decided never changes, however the steps are shared out" (plans: Pl
     empty = now.count(label => label == "(empty)")
     expect kinds(picture) == (undecided, empty, now.size - undecided - empty)
     expect picture.is_finished() == (undecided == 0)
+    expect picture.shared_ancestry() == shared_by_all(picture)
     before = now
   }
 
