@@ -50,5 +50,8 @@ fn Found.inner(self, shape: Shape, view: View, choice: Int) -> Found? {
     }
   }
 
-  Found { seen, lineage: @lineage.child(shape, choice) }
+  // Only huge copies grow in number with the zoom, so listing them keeps each name quick to find.
+  lineage = @lineage.child(shape, choice)
+  is_root = @seen is :huge(_) and seen is :placed(_)
+  Found { seen, lineage: if is_root { lineage.listed() } else { lineage } }
 }

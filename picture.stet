@@ -76,8 +76,8 @@ pub fn Picture.is_finished(self) -> Bool {
   @open_count() == 0 or (@cursor.is_done() and not @is_too_fine)
 }
 
-// Returns the longest ancestry that the pieces of all the covered pixels begin with. It takes as long
-// as a piece's `ancestry` does, so ask for it once and not for each pixel.
+// Returns the longest ancestry that the pieces of all the covered pixels begin with. It takes as
+// long as a piece's `ancestry` does, so ask for it once and not for each pixel.
 pub fn Picture.shared_ancestry(self) -> List<Text> {
   // The pieces are in order, so those between the first and the last begin as both do.
   var shared = (@pieces.first() else return []).ancestry()

@@ -49,19 +49,33 @@ pub data Lineage {
   menu: Int = whole_menu,
   // The natural logarithm of its share of the shape's weight.
   log_share: F64 = 0.0,
+  // The start of its path, so that those parts can be read without following every link.
+  outer_parts: Frozen<List<Int>>? = none,
 }
 
 pub fn Lineage.depth(self) -> Int { @link?.depth else 0 }
 
-// Returns the part at one position in the path. It takes a step for each part that's further in.
+// Returns the part at one position in the path. Past `outer_parts`, it follows a link for each part
+// that's further in.
 pub fn Lineage.part_at(self, depth: Int) -> Int? {
-  if 0 <= depth < @depth() { part_above(@link, @depth() - 1 - depth) } else { none }
+  if not (0 <= depth < @depth()) { return none }
+  if @outer_parts is some(parts) and depth < parts.value.size { return parts.value[depth] }
+
+  var link: read Link = (try @link).value
+  for _ in depth + 1..@depth() { link = (try link.parent).value }
+  link.part
 }
 
-fn part_above(last: Frozen<Link>?, levels: Int) -> Int? {
-  var next = copy last
-  for _ in 0..levels { next = (try next).parent }
-  next?.part
+// Returns the same lineage, with all of its path in `outer_parts`.
+fn Lineage.listed(self) -> Lineage {
+  var parts = List<Int>(), next = copy @link
+  while next is some(link) {
+    parts.push(link.part)
+    next = link.parent
+  }
+
+  parts.reverse()
+  Lineage { ..self, outer_parts: Frozen.of(parts) }
 }
 
 pub spec fn Lineage.path(self) -> [Int] { path_of(@link) }
@@ -82,6 +96,7 @@ fn Lineage.child(self, shape: Shape, choice: Int) -> Lineage {
     link: Frozen.of(Link { part, depth: @depth() + 1, parent: @link }),
     menu: shape.menu_after[part],
     log_share: @log_share + menu.log_chances[choice],
+    outer_parts: @outer_parts,
   }
 }
 

@@ -50,6 +50,8 @@ fn expect_as_model(shape: Shape, fixed_points: [Point], center: Point, scale: F6
       at = positions.get(piece.ancestry()) else panic("it isn't one of the view's pieces")
       expect piece.circle == pieces[at].circle
       expect piece.place(center) == pieces[at].place(center)
+      names = piece.ancestry()
+      for depth in -1..=names.size { expect piece.name_at(depth) == names.get(depth) }
 
       to_corner = model.matrix(Affine.scaling(1.0).moved(-Point(F64(x), F64(y))))
       expect model.reaches(model.product(to_corner, model.onto(piece.circle)), 1, 1)
