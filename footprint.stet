@@ -5,7 +5,8 @@
 // bounded by four bands instead: two along the window's axes, and two along its own.
 
 import ./exact { Exact, ExactAffine, ExactPoint }
-import ./geometry { Affine, Point, rounded_up, rounding }
+import ./geometry { Affine, Point, rounding }
+import ./outline { Outline }
 import ./placement { Placement }
 import ./view { View }
 
@@ -23,12 +24,12 @@ type Band { normal: Point, low: F64, high: F64 }
 const slack = rounding * F64(1 << 28)
 
 // Returns the footprint of a copy that floats can place.
-pub fn of_placed(placed: Placement, view: View) -> Footprint {
+pub fn of_placed(placed: Placement, outline: Outline, view: View) -> Footprint {
   map = placed.map
-  Footprint(view, placed_band(placed, Point(0, 1)), [
-    placed_band(placed, Point(1, 0)),
-    placed_band(placed, normal_to(map.xx, map.yx)),
-    placed_band(placed, normal_to(map.xy, map.yy)),
+  Footprint(view, placed_band(placed, outline, Point(0, 1)), [
+    placed_band(placed, outline, Point(1, 0)),
+    placed_band(placed, outline, normal_to(map.xx, map.yx)),
+    placed_band(placed, outline, normal_to(map.xy, map.yy)),
   ])
 }
 
@@ -38,22 +39,26 @@ fn normal_to(x: F64, y: F64) -> Point {
   if size > 0.0 { Point(-y / size, x / size) } else { Point(0, 0) }
 }
 
-fn placed_band(placed: Placement, normal: Point) -> Band {
+fn placed_band(placed: Placement, outline: Outline, normal: Point) -> Band {
   map = placed.map
   center = normal.dot(Point(map.dx, map.dy))
-  direction = Point(normal.dot(Point(map.xx, map.yx)), normal.dot(Point(map.xy, map.yy)))
+  direction = map.pulled_back(normal)
 
   // The normal is less than 2 long.
-  reach = direction.length() + 2.0 * placed.error
-  Band { normal, low: center - reach, high: center + reach }
+  error = 2.0 * placed.error
+  Band {
+    normal,
+    low: center - outline.reach(-direction) - error,
+    high: center + outline.reach(direction) + error,
+  }
 }
 
 // Returns the footprint of a copy that's too large for floats, given its map from the unit circle.
-pub fn of_huge(map: ExactAffine, view: View) -> Footprint {
-  Footprint(view, huge_band(map, ExactPoint(Point(0, 1))), [
-    huge_band(map, ExactPoint(Point(1, 0))),
-    huge_band(map, exact_normal_to(map.xx, map.yx)),
-    huge_band(map, exact_normal_to(map.xy, map.yy)),
+pub fn of_huge(map: ExactAffine, outline: Outline, view: View) -> Footprint {
+  Footprint(view, huge_band(map, outline, ExactPoint(Point(0, 1))), [
+    huge_band(map, outline, ExactPoint(Point(1, 0))),
+    huge_band(map, outline, exact_normal_to(map.xx, map.yx)),
+    huge_band(map, outline, exact_normal_to(map.xy, map.yy)),
   ])
 }
 
@@ -63,7 +68,7 @@ fn exact_normal_to(x: Exact, y: Exact) -> ExactPoint {
   normal.times(Exact(1.0).shifted(-(normal.top_bit() else 0)))
 }
 
-fn huge_band(map: ExactAffine, normal: ExactPoint) -> Band {
+fn huge_band(map: ExactAffine, outline: Outline, normal: ExactPoint) -> Band {
   center = normal.dot(map.offset)
   direction = ExactPoint {
     x: normal.dot(ExactPoint { x: map.xx, y: map.yx }),
@@ -71,11 +76,11 @@ fn huge_band(map: ExactAffine, normal: ExactPoint) -> Band {
   }
 
   shift = direction.top_bit() else 0
-  reach = Exact(rounded_up(direction.to_floats(shift).length())).shifted(shift)
+  scaled = direction.to_floats(shift)
   Band {
     normal: normal.to_floats(0),
-    low: center.minus(reach).to_float(0),
-    high: center.plus(reach).to_float(0),
+    low: center.minus(Exact(outline.reach(-scaled)).shifted(shift)).to_float(0),
+    high: center.plus(Exact(outline.reach(scaled)).shifted(shift)).to_float(0),
   }
 }
 

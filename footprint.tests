@@ -2,6 +2,9 @@ import ./model { Drawn }
 
 const side = 16
 
+// Maps that don't shrink leave the outline around the whole unit circle.
+const disc = Outline([Affine.scaling(1.0)])
+
 fn window() -> View { View(Point(0, 0), 1.0, side, side) }
 
 fn Footprint.pixels(self) -> List<(Int, Int)> {
@@ -17,7 +20,7 @@ fn Footprint.pixels(self) -> List<(Int, Int)> {
 fn footprint_of(maps: [Affine], is_huge: Bool) -> Footprint {
   var map = ExactAffine(Affine.scaling(1.0))
   for inner in maps { map = map.after(ExactAffine(inner)) }
-  if is_huge { of_huge(map, window()) } else { of_placed(Placement(map, 0), window()) }
+  if is_huge { of_huge(map, disc, window()) } else { of_placed(Placement(map, 0), disc, window()) }
 }
 
 type Coordinate = Int where 0 <= it < side * 4
@@ -39,6 +42,15 @@ test "a footprint has the pixel of any point in its copy" (
     Affine.scaling(1.0).moved(-point),
   ]
   expect footprint_of(maps, is_huge: size > 1e7).pixels().has((x / 4, y / 4))
+}
+
+test "a footprint keeps to the side of the center that the shape is on" {
+  // The shape is the line from (0.25, 0.5) to (0.75, 0.5).
+  outline = Outline([0.25, 0.75].map(x => Affine.scaling(0.5, toward: Point(x, 0.5))))
+  map = ExactAffine(Affine { xx: 8.0, yy: -8.0, dx: 5.5, dy: 7.5 })
+  line = [(7, 3), (8, 3), (9, 3), (10, 3), (11, 3)]
+  expect of_huge(map, outline, window()).pixels() == line
+  expect of_placed(Placement(map, 0), outline, window()).pixels() == line
 }
 
 test "a flat copy has only the pixels along it, however long it is" {

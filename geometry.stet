@@ -72,6 +72,12 @@ pub fn Affine.apply(self, point: Point) -> Point {
   Point(@xx * point.x + @xy * point.y + @dx, @yx * point.x + @yy * point.y + @dy)
 }
 
+// Returns the direction whose dot product with any line is that of `direction` with the line's
+// image.
+internal fn Affine.pulled_back(self, direction: Point) -> Point {
+  Point(direction.dot(Point(@xx, @yx)), direction.dot(Point(@xy, @yy)))
+}
+
 // Returns the map that applies `first`, and then this one.
 pub fn Affine.after(self, first: Affine) -> Affine {
   offset = @apply(Point(first.dx, first.dy))

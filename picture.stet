@@ -7,6 +7,7 @@
 import ./canvas { Canvas }
 import ./footprint { Footprint }
 import ./geometry { Circle, rounded_up }
+import ./outline { Outline }
 import ./placement
 import ./search { Cursor, Found, Region, SearchProblem }
 import ./shape { Piece, Shape, Source }
@@ -24,6 +25,7 @@ pub type Picture {
   pub readonly steps: Int,
   shape: Shape,
   view: View,
+  outline: Outline,
   cursor: Cursor,
   // Its owners are positions in `pieces`. Its open pixels are empty once the cursor is done.
   canvas: Canvas,
@@ -38,6 +40,7 @@ pub fn Picture.new(take shape: Shape, take view: View) -> Picture {
     width: view.width,
     height: view.height,
     steps: 0,
+    outline: Outline(shape.steps),
     cursor: Cursor(),
     canvas: Canvas(view.width * view.height),
     pieces: [],
@@ -103,11 +106,11 @@ pub fn Picture.refine(edit self, steps: Size) fails SearchProblem {
 fn Picture.visit(edit self, take found: Found) {
   match found.seen {
     :huge(to_pixels) => {
-      area = footprint.of_huge(to_pixels.after(placement.onto(@shape.bounds)), @view)
+      area = footprint.of_huge(to_pixels.after(placement.onto(@shape.bounds)), @outline, @view)
       if @has_open_pixel(area) { @cursor.enter(found) }
     }
     :placed(placed) => {
-      area = footprint.of_placed(placed, @view)
+      area = footprint.of_placed(placed, @outline, @view)
       circle = placed.circle()
       if circle.radius <= max_radius {
         @paint(Region { placement: placed, circle, lineage: found.lineage }, area)

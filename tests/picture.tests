@@ -109,6 +109,18 @@ test "so is a slanted stem, or one on a pixel's edge, drawn without its hidden c
   expect picture.piece_at(32, 32) is some(piece) and piece.ancestry()[..stem.size] == stem
 }
 
+test "the hidden copies along the edges of overlapping parts aren't drawn" {
+  square = Shape(List.filled_by(4, i => Part {
+    name: "{i}",
+    map: Affine.scaling(0.9, toward: Point(F64(i % 2), F64(i / 2))),
+  }))
+
+  expect kinds(finished(square, View(Point(0.4, 0.3), 1e-16, 64, 64))) == (0, 0, 4096)
+
+  line = Shape(square.parts[..2])
+  expect kinds(finished(line, View(Point(0.5, 0), 1e-9, 800, 9))) == (0, 6400, 800)
+}
+
 test "the inside of the maple leaf is covered, in a deep zoom" {
   set_time_limit(120s)
   expect kinds(finished(maple(), View(Point(0, 0), 1e-16, 400, 300))) == (0, 0, 120_000)

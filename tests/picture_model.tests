@@ -31,6 +31,20 @@ fn planned(plans: [Plan]) -> Shape {
   }))
 }
 
+// Halves the scale until the view's pieces are few enough for the model, which looks at them all.
+fn listable_scale(shape: Shape, center: Point, wanted: F64) -> F64 {
+  var scale = wanted
+  loop {
+    view = View(center, F64(width) / scale, width, height)
+    shape.each_piece(view, 0.5, _ => {}, max_steps: 20_000) catch :too_many_steps(_) {
+      scale /= 2.0
+      continue
+    }
+
+    return scale
+  }
+}
+
 fn expect_as_model(shape: Shape, fixed_points: [Point], center: Point, scale: F64) {
   view = View(center, F64(width) / scale, width, height)
   to_pixels = model.product(
@@ -113,7 +127,8 @@ test "each pixel has the first piece with a point there, or an earlier one that 
 ) {
   points = plans.map(plan => plan.fixed_point())
   center = points[0] + Point(F64(x), F64(y)) / 32
-  expect_as_model(planned(plans), points, center, each(16.0, 64.0))
+  shape = planned(plans)
+  expect_as_model(shape, points, center, listable_scale(shape, center, each(16.0, 64.0)))
 }
 
 test "so it does where huge copies meet or overlap" {
@@ -139,7 +154,8 @@ type Calls = List<u8> where it.size <= 12
 
 test "what's decided never changes, however the steps are shared out" (plans: Plans, calls: Calls) {
   shape = planned(plans)
-  view = View(plans[0].fixed_point(), 0.5, width, height)
+  center = plans[0].fixed_point()
+  view = View(center, F64(width) / listable_scale(shape, center, 32.0), width, height)
   whole = finished(shape, view)
   answers = labels(whole)
 

@@ -1,0 +1,43 @@
+import ./bounds
+import ./model { Drawing }
+import ./placement
+
+// Returns the dot product of a direction with where a map takes the origin.
+fn exact_reach(map: model.Matrix, direction: Point) -> model.Fraction {
+  model.product(model.matrix(Affine { xx: direction.x, xy: direction.y }), map).rows[0][2]
+}
+
+fn steps_of(maps: [Affine]) -> List<Affine> {
+  enclosing = bounds.enclosing_circle(maps) else panic("no circle")
+  maps.map(map => placement.step(map, enclosing))
+}
+
+test "no point of a shape reaches past its outline" (drawing: Drawing, x: i8, y: i8) {
+  steps = steps_of(drawing.map(drawn => drawn.map()))
+  direction = Point(F64(x), F64(y))
+
+  // Going into the copy that reaches furthest, each time, leads to the shape's very edge. After 100
+  // steps, the copy's center is within 1e-22 of the shape.
+  outline = Outline(steps)
+  var map = model.matrix(Affine.scaling(1.0)), facing_now = direction
+  for _ in 0..100 {
+    step = steps.max_by(step => outline.reach_of_copies([step], facing_now)) else panic("no parts")
+    map = model.product(map, model.matrix(step))
+    facing_now = step.pulled_back(facing_now)
+    if facing_now.length() > 0.0 { facing_now = facing_now / facing_now.length() }
+  }
+
+  expect not model.is_less(model.fraction(outline.reach(direction)), exact_reach(map, direction))
+}
+
+test "a square's outline is the square, give or take rounding" {
+  scale = each(0.5, 0.75, 0.875)
+  corners = [Point(-0.5, -0.5), Point(0.5, -0.5), Point(-0.5, 0.5), Point(0.5, 0.5)]
+  outline = Outline(corners.map(corner => Affine.scaling(scale, toward: corner)))
+  for x in -20..=20 {
+    for y in -20..=20 {
+      truth = F64(x.abs() + y.abs()) / 2.0
+      expect truth <= outline.reach(Point(F64(x), F64(y))) <= truth * (1.0 + 1e-12)
+    }
+  }
+}
