@@ -8,12 +8,12 @@ import ./exact { Exact, ExactAffine, ExactPoint }
 import ./geometry { Affine, Point, rounding }
 import ./outline { Outline }
 import ./placement { Placement }
-import ./view { View }
+import ./view { Side, View }
 
 // The numbers from `start` up to `end`, which isn't included.
 pub data Span { start: Int, end: Int }
 
-pub type Footprint { pub readonly rows: Span, width: Int, bands: [Band; 3] }
+pub type Footprint { pub readonly rows: Span, width: Side, bands: [Band; 3] }
 
 // The pixel positions whose dot product with `normal` is from `low` to `high`, either of which may
 // be infinite. The normal's numbers are within ±1.
@@ -89,8 +89,19 @@ fn Footprint.new(view: View, level: Band, bands: [Band; 3]) -> Footprint {
   Footprint { rows, width: view.width, bands }
 }
 
+pub spec fn Footprint.has(self, x: Int, y: Int) -> Bool {
+  @rows.start <= y < @rows.end and @columns(y).start <= x < @columns(y).end
+}
+
+// Whether it's for a window of this size.
+pub spec fn Footprint.fits(self, width: Int, height: Int) -> Bool {
+  @width == width and 0 <= @rows.start and @rows.end <= height
+}
+
 // Returns the columns that the footprint has in one of its rows.
 pub fn Footprint.columns(self, row: Int) -> Span {
+  claim 0 <= result.start and result.end <= @width
+
   var left = -F64.infinity(), right = F64.infinity()
   for band in @bands {
     (from, to) = band.crossing(row)
@@ -104,7 +115,7 @@ pub fn Footprint.columns(self, row: Int) -> Span {
 // Returns the least and the greatest x that the band has in a row.
 fn Band.crossing(self, row: Int) -> (F64, F64) {
   top = @normal.y * F64(row)
-  bottom = @normal.y * F64(row + 1)
+  bottom = @normal.y * (F64(row) + 1.0)
   least = @low - slack - max(top, bottom)
   most = @high + slack - min(top, bottom)
 
@@ -114,6 +125,6 @@ fn Band.crossing(self, row: Int) -> (F64, F64) {
 }
 
 // Returns those of the first `count` pixels along an axis that have a point from `low` to `high`.
-pub fn pixels_between(low: F64, high: F64, count: Int) -> Span {
+fn pixels_between(low: F64, high: F64, count: Side) -> Span {
   Span { start: low.to_int_clamped(0, count), end: (high + 1.0).to_int_clamped(0, count) }
 }

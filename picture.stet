@@ -6,10 +6,9 @@
 
 import ./canvas { Canvas }
 import ./footprint { Footprint }
-import ./geometry { Circle, rounded_up }
 import ./outline { Outline }
 import ./placement
-import ./search { Cursor, Found, Region, SearchProblem }
+import ./search { Cursor, Region, SearchProblem, Sighting }
 import ./shape { Piece, Shape, Source }
 import ./view { Side, View }
 
@@ -33,6 +32,8 @@ pub type Picture {
   source: Frozen<Source>,
   is_too_fine: Bool,
 }
+  claim @view.width == @width and @view.height == @height
+  claim @canvas.width == @width and @canvas.height == @height
 
 // Makes a picture whose pixels are all undecided.
 pub fn Picture.new(take shape: Shape, take view: View) -> Picture {
@@ -42,7 +43,7 @@ pub fn Picture.new(take shape: Shape, take view: View) -> Picture {
     steps: 0,
     outline: Outline(shape.steps),
     cursor: Cursor(),
-    canvas: Canvas(view.width * view.height),
+    canvas: Canvas(view.width, view.height),
     pieces: [],
     source: Frozen.of(Source(shape)),
     is_too_fine: false,
@@ -61,22 +62,20 @@ pub fn Picture.pixel_at(self, x: Int, y: Int) -> Pixel {
 pub fn Picture.piece_at(self, x: Int, y: Int) -> Piece? {
   require 0 <= x < @width, 0 <= y < @height
 
-  @pieces[try @canvas.owners[y * @width + x]]
+  @pieces[try @canvas.owner_at(x, y)]
 }
 
 pub fn Picture.covered_count(self) -> Int { @canvas.covered }
 
 pub fn Picture.empty_count(self) -> Int {
-  if @is_finished() { @open_count() } else { 0 }
+  if @is_finished() { @canvas.open_count() } else { 0 }
 }
 
-pub fn Picture.undecided_count(self) -> Int { @open_count() - @empty_count() }
-
-fn Picture.open_count(self) -> Int { @canvas.owners.size - @canvas.covered }
+pub fn Picture.undecided_count(self) -> Int { @canvas.open_count() - @empty_count() }
 
 // Whether no pixel is undecided.
 pub fn Picture.is_finished(self) -> Bool {
-  @open_count() == 0 or (@cursor.is_done() and not @is_too_fine)
+  @canvas.open_count() == 0 or (@cursor.is_done() and not @is_too_fine)
 }
 
 // Returns the longest ancestry that the pieces of all the covered pixels begin with. It takes as
@@ -96,67 +95,40 @@ pub fn Picture.shared_ancestry(self) -> List<Text> {
 pub fn Picture.refine(edit self, steps: Size) fails SearchProblem {
   for _ in 0..steps {
     if @is_finished() or @is_too_fine { break }
-    @steps += 1
-    if @cursor.step(@shape, @view) is some(found) { @visit(found) }
+    @step()
   }
 
   if @is_too_fine { fail :too_fine }
 }
 
-fn Picture.visit(edit self, take found: Found) {
+fn Picture.step(edit self) {
+  @steps += 1
+  found = @cursor.step(@shape, @view) else return
+  area = footprint_of(@shape, @view, @outline, found.seen) else return
+  if not @canvas.has_open_pixel(area) { return }
+
   match found.seen {
-    :huge(to_pixels) => {
-      area = footprint.of_huge(to_pixels.after(placement.onto(@shape.bounds)), @outline, @view)
-      if @has_open_pixel(area) { @cursor.enter(found) }
+    :placed(placed) if placed.circle().radius <= max_radius => {
+      region = Region { placement: placed, circle: placed.circle(), lineage: found.lineage }
+      covered_before = @canvas.covered
+      @canvas.paint(area, region.circle, @pieces.size)
+      if @canvas.covered > covered_before { @pieces.push(Piece(region, @source)) }
     }
-    :placed(placed) => {
-      area = footprint.of_placed(placed, @outline, @view)
-      circle = placed.circle()
-      if circle.radius <= max_radius {
-        @paint(Region { placement: placed, circle, lineage: found.lineage }, area)
-      } else if @has_open_pixel(area) {
-        // A radius includes the error, which only grows, so splitting would never end.
-        if placed.error > max_radius { @is_too_fine = true } else { @cursor.enter(found) }
-      }
-    }
+
+    // A radius includes the error, which only grows, so splitting would never end.
+    :placed(placed) if placed.error > max_radius => @is_too_fine = true
+    :placed(_) | :huge(_) => @cursor.enter(found)
   }
 }
 
-fn Picture.has_open_pixel(edit self, area: Footprint) -> Bool {
-  for y in area.rows.start..area.rows.end {
-    columns = area.columns(y)
-    if @canvas.first_open(y * @width + columns.start, y * @width + columns.end) is not none {
-      return true
-    }
+// Returns the pixels where a copy may have a point, or none if it misses every row.
+fn footprint_of(shape: Shape, view: View, outline: Outline, seen: Sighting) -> Footprint? {
+  claim if result is some(area) { area.fits(view.width, view.height) }
+
+  area = match seen {
+    :huge(map) => footprint.of_huge(map.after(placement.onto(shape.bounds)), outline, view)
+    :placed(placed) => footprint.of_placed(placed, outline, view)
   }
 
-  false
-}
-
-// Gives a piece the open pixels that it reaches, and keeps it if there are any.
-fn Picture.paint(edit self, take region: Region, area: Footprint) {
-  covered_before = @canvas.covered
-  for y in area.rows.start..area.rows.end {
-    columns = area.columns(y)
-    for x in columns.start..columns.end {
-      pixel = y * @width + x
-      if @canvas.owners[pixel] is none and touches_pixel(region.circle, x, y) {
-        @canvas.cover(pixel, @pieces.size)
-      }
-    }
-  }
-
-  if @canvas.covered > covered_before { @pieces.push(Piece(region, @source)) }
-}
-
-// Whether the circle reaches into a pixel, by more than rounding could explain. A piece's circle
-// has more room than that around each of its points.
-fn touches_pixel(circle: Circle, x: Int, y: Int) -> Bool {
-  across = gap(circle.center.x, x)
-  down = gap(circle.center.y, y)
-  rounded_up(across * across + down * down) < circle.radius * circle.radius
-}
-
-fn gap(coordinate: F64, pixel: Int) -> F64 {
-  max(max(F64(pixel) - coordinate, coordinate - F64(pixel + 1)), 0.0)
+  if area.rows.start < area.rows.end { area } else { none }
 }
