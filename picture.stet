@@ -34,6 +34,7 @@ pub type Picture {
 }
   claim @view.width == @width and @view.height == @height
   claim @canvas.width == @width and @canvas.height == @height
+  claim @cursor.is_of(@shape, @view)
 
 // Makes a picture whose pixels are all undecided.
 pub fn Picture.new(take shape: Shape, take view: View) -> Picture {
@@ -102,6 +103,8 @@ pub fn Picture.refine(edit self, steps: Size) fails SearchProblem {
 }
 
 fn Picture.step(edit self) {
+  proved require not @cursor.is_done()
+
   @steps += 1
   found = @cursor.step(@shape, @view) else return
   area = footprint_of(@shape, @view, @outline, found.seen) else return
@@ -117,7 +120,7 @@ fn Picture.step(edit self) {
 
     // A radius includes the error, which only grows, so splitting would never end.
     :placed(placed) if placed.error > max_radius => @is_too_fine = true
-    :placed(_) | :huge(_) => @cursor.enter(found)
+    :placed(_) | :huge(_) => @cursor.enter(@shape, @view, found)
   }
 }
 

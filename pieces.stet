@@ -12,7 +12,7 @@ pub type Piece {
 }
 
 // What a piece needs of its shape.
-internal type Source { names: List<Text>, bounds: Circle }
+internal type Source { internal readonly names: List<Text>, bounds: Circle }
 
 internal fn Source.new(shape: Shape) -> Source {
   Source { names: shape.parts.map(part => part.name), bounds: shape.bounds }
@@ -24,11 +24,13 @@ internal fn Piece.new(take region: Region, take source: Frozen<Source>) -> Piece
 }
 
 // Whether this is a copy that the window shows, is where its path says, and has its shape's names.
-spec fn Piece.is_true(self, shape: Shape, view: View) -> Bool {
+internal spec fn Piece.is_true(self, shape: Shape, view: View) -> Bool {
   @lineage.is_of(shape)
     and identical(shown_circle(shape, view, @lineage.path()), some(@circle))
     and @source.names == shape.parts.map(part => part.name)
 }
+
+internal spec fn Piece.path(self) -> [Int] { @lineage.path() }
 
 // Whether the copy at the end of a path is this piece, or is inside it.
 spec fn Piece.holds(self, path: [Int]) -> Bool { @lineage.path().is_prefix_of(path) }
