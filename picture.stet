@@ -4,11 +4,11 @@
 // that reaches no open pixel is skipped with all that it holds, and that's why hidden ones are
 // cheap.
 
-import ./canvas { Canvas }
+import ./canvas { Canvas, touches_pixel }
 import ./footprint { Footprint }
 import ./outline { Outline }
 import ./placement
-import ./search { Cursor, Region, SearchProblem, Sighting }
+import ./search { Cursor, Region, SearchProblem, Sighting, precedes, shown_circle, sighting }
 import ./shape { Piece, Shape, Source }
 import ./view { Side, View }
 
@@ -35,6 +35,58 @@ pub type Picture {
   claim @view.width == @width and @view.height == @height
   claim @canvas.width == @width and @canvas.height == @height
   claim @cursor.is_of(@shape, @view)
+  claim @source.names == @shape.parts.map(part => part.name)
+  claim every piece in @pieces {
+    piece.is_true(@shape, @view) and piece.circle.radius <= max_radius
+  }
+  claim every y in 0..@height {
+    every x in 0..@width {
+      if @canvas.owner_at(x, y) is some(owner) {
+        0 <= owner < @pieces.size and touches_pixel(@pieces[owner].circle, x, y)
+      }
+    }
+  }
+
+  // A piece that reaches a pixel is on it, is under an earlier piece, or is still to come.
+  claim every y in 0..@height {
+    every x in 0..@width {
+      every path: List<Int> {
+        if reaches(@shape, @view, @outline, path, x, y) {
+          if @canvas.owner_at(x, y) is some(owner) {
+            is_on_top(@pieces[owner].path(), path)
+          } else {
+            @is_too_fine or @cursor.owes(@shape, path)
+          }
+        }
+      }
+    }
+  }
+
+// Whether a path leads to a copy that's small enough to be a piece, and the pixel passes the test
+// of each copy on the way there.
+spec fn reaches(shape: Shape, view: View, outline: Outline, path: [Int], x: Int, y: Int) -> Bool {
+  shown_circle(shape, view, path) is some(circle)
+    and circle.radius <= 0.5
+    and every depth in 0..=path.size { may_hold(shape, view, outline, path[..depth], x, y) }
+}
+
+// Whether a copy's footprint has the pixel, and its circle touches it too if the copy is that
+// small.
+spec fn may_hold(shape: Shape, view: View, outline: Outline, path: [Int], x: Int, y: Int) -> Bool {
+  opaque
+
+  seen = sighting(shape, view, path) else return false
+  area = footprint_of(shape, view, outline, seen) else return false
+  area.has(x, y)
+    and if seen is :placed(placed) and placed.circle().radius <= 0.5 {
+      touches_pixel(placed.circle(), x, y)
+    }
+}
+
+// Whether the piece at the end of `shown` holds the copy at the end of `path`, or comes before it.
+spec fn is_on_top(shown: [Int], path: [Int]) -> Bool {
+  shown.is_prefix_of(path) or precedes(shown, path)
+}
 
 // Makes a picture whose pixels are all undecided.
 pub fn Picture.new(take shape: Shape, take view: View) -> Picture {
@@ -55,6 +107,21 @@ pub fn Picture.new(take shape: Shape, take view: View) -> Picture {
 
 // Says what's at the pixel whose top left corner is at (x, y).
 pub fn Picture.pixel_at(self, x: Int, y: Int) -> Pixel {
+  require 0 <= x < @width, 0 <= y < @height
+
+  claim if result is :covered(piece) {
+    piece.is_true(@shape, @view)
+      and piece.circle.radius <= 0.5
+      and touches_pixel(piece.circle, x, y)
+  }
+
+  // A pixel that a piece reaches isn't empty, and doesn't show a later piece.
+  claim every path: List<Int> {
+    if reaches(@shape, @view, @outline, path, x, y) {
+      result is :undecided or (result is :covered(piece) and is_on_top(piece.path(), path))
+    }
+  }
+
   if @piece_at(x, y) is some(piece) { return :covered(piece) }
   if @is_finished() { :empty } else { :undecided }
 }
@@ -94,7 +161,15 @@ pub fn Picture.shared_ancestry(self) -> List<Text> {
 // Goes on from where the last call stopped, until it's finished or has taken `steps` more. It only
 // fails if rounding leaves no pieces of half a pixel, and then so does every later call.
 pub fn Picture.refine(edit self, steps: Size) fails SearchProblem {
-  for _ in 0..steps {
+  claim @keeps_answers_of(old self)
+  claim if (old self).is_finished() { identical(self, old self) }
+  claim @steps <= old @steps + steps
+  claim fails or @is_finished() or @steps == old @steps + steps
+
+  for done in 0..steps {
+    invariant @keeps_answers_of(old self) and @steps == old @steps + done
+    invariant if (old self).is_finished() { identical(self, old self) }
+
     if @is_finished() or @is_too_fine { break }
     @step()
   }
@@ -102,8 +177,21 @@ pub fn Picture.refine(edit self, steps: Size) fails SearchProblem {
   if @is_too_fine { fail :too_fine }
 }
 
+// Whether it's a picture of the same thing, and has the same piece at each pixel that had one.
+spec fn Picture.keeps_answers_of(self, earlier: Picture) -> Bool {
+  identical(@shape, earlier.shape)
+    and identical(@view, earlier.view)
+    and identical(@outline, earlier.outline)
+    and every y in 0..@height {
+      every x in 0..@width {
+        if earlier.piece_at(x, y) is some(piece) { identical(@piece_at(x, y), some(piece)) }
+      }
+    }
+}
+
 fn Picture.step(edit self) {
-  proved require not @cursor.is_done()
+  proved require not @cursor.is_done() and not @is_too_fine
+  claim @keeps_answers_of(old self) and @steps == old @steps + 1
 
   @steps += 1
   found = @cursor.step(@shape, @view) else return
