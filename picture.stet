@@ -109,6 +109,8 @@ pub fn Picture.new(take shape: Shape, take view: View) -> Picture {
 pub fn Picture.pixel_at(self, x: Int, y: Int) -> Pixel {
   require 0 <= x < @width, 0 <= y < @height
 
+  claim identical(@piece_at(x, y), if result is :covered(piece) { some(piece) } else { none })
+  claim if result is :empty { @is_finished() }
   claim if result is :covered(piece) {
     piece.is_true(@shape, @view)
       and piece.circle.radius <= 0.5

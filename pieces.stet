@@ -73,7 +73,13 @@ pub fn Piece.ancestry(self) -> List<Text> {
 
 // Returns the name at one position in the ancestry, where 0 is the outermost, or none if it has no
 // such position.
-pub fn Piece.name_at(self, depth: Int) -> Text? { @source.names[try @lineage.part_at(depth)] }
+pub fn Piece.name_at(self, depth: Int) -> Text? {
+  claim if @lineage.is_consistent() {
+    result == if @path().get(depth) is some(part) { @source.names.get(part) } else { none }
+  }
+
+  @source.names[try @lineage.part_at(depth)]
+}
 
 // Returns the pixel position of this piece's copy of a point. To draw the piece as a triangle, pass
 // it each corner of the base.

@@ -58,18 +58,32 @@ pub fn Lineage.depth(self) -> Int { @link?.depth else 0 }
 // Returns the part at one position in the path. Past `outer_parts`, it follows a link for each part
 // that's further in.
 pub fn Lineage.part_at(self, depth: Int) -> Int? {
+  claim if @is_consistent() { result == @path().get(depth) }
+
   if not (0 <= depth < @depth()) { return none }
   if @outer_parts is some(parts) and depth < parts.value.size { return parts.value[depth] }
 
   var link: read Link = (try @link).value
-  for _ in depth + 1..@depth() { link = (try link.parent).value }
+  for levels in 1..@depth() - depth {
+    invariant if @is_consistent() {
+      path_of(link.parent) + [link.part] == @path()[..@depth() - levels + 1]
+    }
+
+    link = (try link.parent).value
+  }
+
   link.part
 }
 
 // Returns the same lineage, with all of its path in `outer_parts`.
 fn Lineage.listed(self) -> Lineage {
+  claim identical(result, Lineage { ..self, outer_parts: result.outer_parts })
+  claim result.outer_parts is some(parts) and parts.value == @path()
+
   var parts = List<Int>(), next = copy @link
   while next is some(link) {
+    invariant path_of(next) + parts.reversed() == @path()
+
     parts.push(link.part)
     next = link.parent
   }
@@ -82,7 +96,12 @@ pub spec fn Lineage.path(self) -> [Int] { path_of(@link) }
 
 // Whether this is a copy that the shape allows, with its true menu and depth.
 pub spec fn Lineage.is_of(self, shape: Shape) -> Bool {
-  shape.leads_to(@path(), @menu) and @depth() == @path().size
+  shape.leads_to(@path(), @menu) and @is_consistent()
+}
+
+// Whether its depth and its outer parts agree with its links.
+pub spec fn Lineage.is_consistent(self) -> Bool {
+  @depth() == @path().size and if @outer_parts is some(parts) { parts.value.is_prefix_of(@path()) }
 }
 
 // Returns the lineage of the copy at a position in this one's menu.
