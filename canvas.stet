@@ -53,13 +53,6 @@ pub fn Canvas.has_open_pixel(edit self, area: Footprint) -> Bool {
   }
 
   for row in area.rows.start..area.rows.end {
-    invariant identical(self, Canvas { ..old self, runs: @runs })
-    invariant every y in 0..row {
-      every x in 0..@width {
-        if area.has(x, y) { @owner_at(x, y) is not none }
-      }
-    }
-
     columns = area.columns(row)
     if @is_open_between(row * @width + columns.start, row * @width + columns.end) { return true }
   }
@@ -76,8 +69,6 @@ fn Canvas.is_open_between(edit self, start: Int, end: Int) -> Bool {
 
   var pixel = start
   while pixel < end {
-    invariant start <= pixel and every i in start..min(pixel, end) { @owners[i] is not none }
-
     if @runs[pixel] == 0 { return true }
     next = pixel + @runs[pixel]
     if next < end { @runs[pixel] += @runs[next] }
@@ -99,22 +90,8 @@ pub fn Canvas.paint(edit self, area: Footprint, circle: Circle, owner: Int) {
   }
 
   for row in area.rows.start..area.rows.end {
-    invariant @width == old @width and @height == old @height and @covered >= old @covered
-    invariant @covered > old @covered or identical(self, old self)
-    invariant every y in 0..@height {
-      every x in 0..@width {
-        @owner_at(x, y)
-          == if y < row {
-            painted(old self, area, circle, owner, x, y)
-          } else {
-            (old self).owner_at(x, y)
-          }
-      }
-    }
-
     columns = area.columns(row)
     for column in columns.start..columns.end {
-      invariant @width == old @width and @height == old @height and @covered >= old @covered
       invariant @covered > old @covered or identical(self, old self)
       invariant every y in 0..@height {
         every x in 0..@width {

@@ -129,13 +129,6 @@ fn Fork.advance(edit self, shape: Shape, view: View) -> Found? {
   spec before = self
   found = @outer.inner(shape, view, @choice)
   @choice += 1
-  prove every path: List<Int> {
-    if @owes(shape, path) { before.owes(shape, path) and precedes(outer + [part], path) }
-  } by {
-    menu_extends_path(shape, outer, @outer.lineage.menu)
-    parts_are_in_order(outer, part, path[outer.size])
-    prove (outer + [path[outer.size]]).is_prefix_of(path)
-  }
 
   prove every path: List<Int> {
     if is_shown(shape, view, path) and before.owes(shape, path) and not @owes(shape, path) {

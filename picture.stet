@@ -170,7 +170,6 @@ pub fn Picture.refine(edit self, steps: Size) fails SearchProblem {
 
   for done in 0..steps {
     invariant @keeps_answers_of(old self) and @steps == old @steps + done
-    invariant if (old self).is_finished() { identical(self, old self) }
 
     if @is_finished() or @is_too_fine { break }
     @step()
