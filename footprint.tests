@@ -84,3 +84,16 @@ test "a single point has one pixel, or none outside the window" {
   outside = each(Point(-0.5, 3), Point(16.5, 3), Point(3, -0.5), Point(3, 16.5))
   expect footprint_of([Affine {}.moved(outside)], is_huge).pixels().is_empty()
 }
+
+test "a footprint has its copy's point when step after step rounds the same way" {
+  // The shape is the point (1, 0), and it's on a pixel's left edge. Each step moves the offset by
+  // less than half of its last place, so floats lose every move.
+  step = Affine.scaling(1.0 - F64(1).ldexp(-15), toward: Point(1, 0))
+  (column, size) = ((1 << 23) + 1, F64(1).ldexp(-16))
+  var placed = Placement(ExactAffine(Affine.scaling(size).moved(Point(F64(column) - size, 0.5))), 0)
+  for _ in 0..10_000 { placed = placed.inner(step) }
+  expect placed.map.apply(Point(1, 0)).x < F64(column) - 2.0 * slack
+
+  area = of_placed(placed, Outline([step]), View(Point(0, 0), 1.0, 1 << 24, 1))
+  expect area.pixels().has((column, 0))
+}
