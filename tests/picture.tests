@@ -109,6 +109,19 @@ test "so is a slanted stem, or one on a pixel's edge, drawn without its hidden c
   expect picture.piece_at(32, 32) is some(piece) and piece.ancestry()[..stem.size] == stem
 }
 
+test "a dive into the piece at a pixel finds the shape there, again and again" {
+  shape = each(maple(), fern())
+  var picture = finished(shape, shape.view(33, 33)), depth = 0
+  for _ in 0..8 {
+    covered = List.filled_by(33 * 33, i => picture.piece_at(i % 33, i / 33)).filter_map(at => at)
+    piece = covered[covered.size / 2]
+    expect piece.depth() > depth
+
+    depth = piece.depth()
+    picture = finished(shape, shape.view_of(piece.ancestry(), 33, 33))
+  }
+}
+
 test "the hidden copies along the edges of overlapping parts aren't drawn" {
   square = Shape(List.filled_by(4, i => Part {
     name: "{i}",
