@@ -90,6 +90,9 @@ spec fn is_on_top(shown: [Int], path: [Int]) -> Bool {
 
 // Makes a picture whose pixels are all undecided.
 pub fn Picture.new(take shape: Shape, take view: View) -> Picture {
+  claim identical(result.shape, old shape) and identical(result.view, old view)
+  claim result.steps == 0 and result.covered_count() == 0 and not result.is_finished()
+
   Picture {
     width: view.width,
     height: view.height,
