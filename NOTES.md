@@ -63,4 +63,5 @@
   fit in memory stops the program.
 - A picture's step is a look at one copy, and the first is at the whole shape. Its empty pixels are
   all decided by its last step.
-- The depth of a name counts from 0, for the outermost. A piece has no name at a negative depth.
+- A picture takes 24 bytes for each pixel, and about 200 for each piece that shows. One that doesn't
+  fit in memory stops the program.

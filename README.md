@@ -1,5 +1,5 @@
 # fractal
-A Stet package for shapes that are made of smaller copies of themselves. You give it shrinking maps, or triangles that show where each copy goes, and may say which copy can follow which. It finds a circle around the shape, and gives you what a window shows, as labeled pieces or as a grid of densities. Zoom isn't limited by floats, so 1e900 is fine. It uses no ports.
+A Stet package for shapes that are made of smaller copies of themselves. You give it shrinking maps, or triangles that show where each copy goes, and may say which copy can follow which. It finds a circle around the shape, and gives you what a window shows, as labeled pieces, as a picture that has a piece at each pixel, or as a grid of densities. Zoom isn't limited by floats, so 1e900 is fine. It uses no ports.
 
 Add it with `stet add DIR scope/fractal`, where DIR is this folder. `stet run demo/main.stet` draws a fern and a snowflake in the terminal.
 
@@ -38,9 +38,13 @@ fn main() {
 | `view.zoomed(factor, anchor)`, `view.panned(offset)` | Another window, with no rounding. `pixel_of` and `point_at` convert positions. |
 | `shape.pieces(view, max_radius)` | Every piece whose circle touches the window, split down to `max_radius` pixels. `each_piece` passes them to a closure instead. |
 | `piece.circle`, `piece.ancestry()`, `piece.place(point)` | A piece's bounds, its names from the outside in, and where it has a point of the shape. |
+| `piece.name_at(depth)` | One of those names, counting from 0, or none if it has none there. |
+| `Picture(shape, view)`, `picture.refine(steps)`, `picture.is_finished()` | A picture whose pixels are decided a few steps at a time. `picture.steps` is how many it has taken. |
+| `picture.pixel_at(x, y)`, `picture.piece_at(x, y)` | `:undecided`, `:empty` or `:covered(piece)`, or just the piece. `undecided_count()`, `empty_count()` and `covered_count()` count them. |
+| `picture.shared_ancestry()` | The longest ancestry that the pieces of all the covered pixels begin with, so far. |
 | `Sampler(shape, view)`, `sampler.sample(count, random)` | Adds samples to `sampler.grid`, from your numbers between 0 and 1. Call it again for a finer picture. |
 
-Pieces and grids are in pixels, with y pointing down, and the plane's y points up.
+Pieces, pictures and grids are in pixels, with y pointing down, and the plane's y points up.
 
 "Follow" runs along an ancestry, from the outside in: if `b` may follow `a`, then the copy `a` holds a smaller copy `b`. A chaos game applies its maps in the opposite order, so a table that was written for one has to be transposed.
 
@@ -52,9 +56,78 @@ A window shows the shape if some point of the shape is inside it by more than a 
 
 No samples are thrown away, and they start from a fixed point. So if the heavy parts barely shrink, the first ones leave a trail: about 2,000 of them for parts that scale by 0.999, and about 22,000 for 0.9999.
 
-Copies that overlap or are squashed flat, as on a fern's stem, can put billions of pieces in a zoomed window. A search then fails with `too_many_steps`, and never returns just some of them. Its `max_steps` is ten million unless you pass another. In a deep zoom, those can take half a minute or more, so an interactive program should pass fewer.
+Copies that overlap or are squashed flat, as on a fern's stem, can put billions of pieces in a zoomed window. A search then fails with `too_many_steps`, and never returns just some of them. A picture can usually show such a window. A search's `max_steps` is ten million unless you pass another. In a deep zoom, those can take half a minute or more, so an interactive program should pass fewer.
 
 On one core, a piece takes about 0.1 µs and a sample 30 ns, or several times that in a grid of gigabytes. Reaching a zoom of 1e300 takes about 0.1 s. A view never rounds, so its cost grows with the square of its history: 40,000 calls of `zoomed` take 11 s in all, and `view_of` takes 3 s for 16,000 names.
+
+## Pictures
+This colors each pixel by its first name after the shared ones, and then dives into the piece at a pixel.
+
+```stet
+import scope/fractal { Affine, Part, Picture, Point, Shape, View }
+
+fn draw(shape: Shape, view: View) -> Picture {
+  var picture = Picture(shape, view)
+  while not picture.is_finished() {
+    picture.refine(100_000)  // An interactive program would show it, or give up, between calls.
+  }
+
+  depth = picture.shared_ancestry().size
+  for y in 0..picture.height {
+    var line = ""
+    for x in 0..picture.width {
+      line.add(match picture.pixel_at(x, y) {
+        :covered(piece) => piece.name_at(depth) else "#"
+        :empty => "."
+        :undecided => "?"
+      })
+    }
+
+    Console.print(line)
+  }
+
+  picture
+}
+
+fn main() {
+  shape = Shape([
+    Part { name: "L", map: Affine.scaling(0.5) },
+    Part { name: "R", map: Affine.scaling(0.5, toward: Point(1, 0)) },
+    Part { name: "T", map: Affine.scaling(0.5, toward: Point(0, 1)) },
+  ])
+
+  picture = draw(shape, View(Point(0, 0), 1e-300, 32, 32))
+  if picture.piece_at(20, 15) is some(piece) {
+    _ = draw(shape, shape.view_of(piece.ancestry(), 32, 32))
+  }
+}
+```
+
+A pixel that has a point of the shape is never empty. A covered pixel's piece is one that `pieces` has for a `max_radius` of 0.5, its circle touches the pixel, and no earlier piece has a point there. A pixel that only a circle touches may be covered or empty. A pixel that's decided never changes, and the finished picture is the same however you share out the steps. Weights make no difference.
+
+Ask for `shared_ancestry` once, as above, since it lists every name. After that, `name_at` is as quick for a picture's pieces at a zoom of 1e300 as with none, even where they share no names. For a piece from `pieces`, it takes longer the more names there are after the one that you ask for.
+
+A copy is skipped, with all that it holds, once a close bound around it has no pixel that's still undecided. So hidden copies usually cost next to nothing. On one core, a step takes about 0.3 µs. One at a copy that's tens of millions of pixels across takes 3 to 10 µs at a zoom of up to 1e300, and one at a tall copy may look at each of its rows.
+
+| Picture | Steps | Time |
+|-|-:|-:|
+| The fern's stem at a span of 1e-50, 65 by 65 | 1,900 | 7 ms |
+| The whole fern, 800 by 600 | 540,000 | 0.2 s |
+| The whole maple leaf, 800 by 600 | 1.6 million | 0.5 s |
+| Inside the maple leaf at a span of 1e-16, 400 by 300 | 2.1 million | 0.8 s |
+| Inside a square of four parts that scale by 0.75, at a span of 1e-16, 400 by 300 | 4 million | 1.2 s |
+
+Some overlaps still cost too much, because many hidden copies are so near an undecided pixel that their bounds reach it. Until such a picture is finished, its empty pixels are undecided.
+
+| What's slow | Example | Steps | Time |
+|-|-|-:|-:|
+| Many copies beside an empty pixel, in a hole or a notch of the shape or one that a restriction leaves | A gasket with each part listed twice, whole, 800 by 600 | 7.9 million | 1.7 s |
+| | Its corner at a span of 1e-10, 64 by 64 | over 200 million | not finished in 60 s |
+| Many copies along a straight edge, past a zoom of about 1e13, unless they're in a flat part | A line of two parts that scale by 0.75, at a span of 1e-14, 800 by 9 | 460,000 | 3 s |
+| | The same at 1e-15 | over 10 million | not finished in 60 s |
+| Heavy overlap along an edge that's slanted in the whole shape | Inside a triangle of three parts that scale by 0.75, at a span of 1e-16, 400 by 300 | 78 million | 22 s |
+| Overlapping copies that a very deep zoom has drawn out into needles | Inside the maple leaf at a span of 1e-100, 400 by 300 | 3.8 million | 3.4 s |
+| | The same at 1e-300 | 8.7 million | 58 s |
 
 ## What's proved
 Each proof is about calls that return, and takes floats as they really round. None says that a call can't panic. None says that a search succeeds, either: when it fails with `too_many_steps`, `too_fine` or `crowded_edge` is only tested.
@@ -76,6 +149,14 @@ Each proof is about calls that return, and takes floats as they really round. No
 
 The search is proved against `sighting`, in sighting.stet, which follows a single ancestry. The two share the arithmetic that places one copy, and the window's test for the whole shape and each copy down to the first that floats can place. So it's only tested that those circles hold the true ones, that those outer copies are tested rightly, and that a copy which touches the window is never lost because a circle around it missed.
 
+**Pictures**
+- A covered pixel's piece is a copy that the restrictions allow, with the circle that's worked out along its ancestry. Its radius is at most half a pixel, and it passed the test of touching that pixel.
+- Take any allowed copy that's as small as that, and a pixel that's within the bounds worked out for each copy along its ancestry. That pixel is never empty, and never shows a later piece, at any zoom and after any number of steps.
+- `refine` never changes a covered pixel's piece, and changes nothing once the picture is finished, which is the only time that a pixel is empty. It counts no more steps than it's given, and no fewer unless it finishes or fails.
+- `name_at` gives the name that's at that depth in a piece's ancestry, or none if there isn't one.
+
+These have the same limits as the proof of the search. They also share with the code the arithmetic of a copy's bounds, and of a circle touching a pixel. So it's only tested that every point of the shape is within those bounds, and that a circle which passes truly touches.
+
 **Grids**
 - The counts in a grid, plus the samples outside it, equal the samples recorded, and none is negative. A call of `sample` that succeeds records just as many as were asked for, whatever the numbers are.
 - Every allowed copy whose circle is wholly inside the window is in one that samples are aimed at, even if there are too many to aim at each. That has the same limits as the proof of the search. How many samples each gets is only tested.
@@ -86,8 +167,11 @@ These are compared with a model in exact arithmetic:
 - Each map takes the enclosing circle into itself, so it holds the shape.
 - The bound on rounding covers the real error, even when it builds up over hundreds of steps.
 - Each piece's circle holds the true one, no piece whose true circle touches the window is missing, and none is split more than it has to be. That includes deep zooms where restricted copies meet, and shapes from about 1e-120 to 1e307 across.
+- A picture has no empty pixel where a piece has a point, and shows that piece or an earlier one there. Each piece that it shows is one that `pieces` returns, and touches its pixel.
 - A fitted map takes each corner to where it was placed, apart from the rounding of its six numbers.
 
 These are tested against known answers: that valid shapes are accepted, the other refusals, moving and framing views, `piece.place`, the pixel that a sample lands in, densities, that enough samples land in a window that shows the shape or else it's refused, and that one beside the shape isn't. `each_piece` takes the same steps as `pieces`, and is tested to give the same pieces.
 
-Some things are only checked at run time, by a panic: that `count_at` is given a pixel of the grid, and that indexes and sums are in range.
+For pictures, it's only tested that they finish, how many steps that takes, that sharing out the steps makes no difference, and that the counts and the shared ancestry agree with the pixels. Scripts in test/ time the coloring, and draw in the widest and the tallest window.
+
+Some things are only checked at run time, by a panic: that `count_at`, `pixel_at` and `piece_at` are given a pixel of the window, and that indexes and sums are in range.
