@@ -1,10 +1,7 @@
 # Notes
 
 ## Open questions
-- **What should a picture do where there are no pieces of half a pixel?** A part that shrinks by
-  under about one in a million can build up more rounding than that, and `pieces` then fails with
-  `too_fine`. Here `refine` fails the same way, each time that it's called. The pixels that were
-  decided stay, and the rest stay undecided, since any other answer could break rule 9 or 10.
+None.
 
 ## Rules that must always hold
 1. A transformation that fails to shrink in every direction is refused, by name.
@@ -23,6 +20,9 @@
 10. A covered pixel shows a real piece that touches it, and no earlier piece has a point there.
 11. What I've been told about a pixel never changes, and doesn't depend on how I shared out the
     steps.
+12. The radius of the circle that I'm given is never more than the enclosing circle's, and is within
+    2% of the smallest unless README.md says that it may not be.
+13. The same parts always give the same circle, whatever their weights.
 
 ## Other rules
 - A transformation is always affine.
@@ -31,14 +31,16 @@
 - A shape is also refused if it has no parts, two parts of one name, a number that isn't finite, a
   weight that isn't above zero, a follower that isn't a part, or a circle too large for floats.
 - A part that nothing may follow would have no points, so it's refused by name.
-- An ancestry may start with any part. The enclosing circle ignores restrictions, so it can be loose
-  for a restricted shape. It can also be loose if a part turns and shrinks by under one in a
-  million. Its radius is at least 1e-150.
+- An ancestry may start with any part.
+- A shape has two circles, and each has a radius of at least 1e-150. The snug one is `shape.bounds`,
+  which views frame, and a forbidden copy takes up no room in it. The enclosing one is what
+  `shape.bounds` used to be: every map takes it into itself, so it ignores restrictions and can be
+  loose. Pieces' circles come from that one, and it's the one that has to fit in floats.
 - `piece.place` gives numbers that aren't finite for a point over 1e308 radii from the shape.
 - A piece's bounding circle is the circle around its image of the enclosing circle. The one that's
   returned is larger by a bound on rounding, so a piece that misses the window by less is included.
-- A shape that's no larger than `max_radius` is one piece, with an empty ancestry. A piece that's
-  tens of millions of pixels across is always split.
+- A shape whose enclosing circle is no larger than `max_radius` is one piece, with an empty
+  ancestry. A piece that's tens of millions of pixels across is always split.
 - A `max_radius` that isn't above zero and above the rounding error fails with `too_fine`.
 - For the default weight, a copy counts as at least a quarter as wide as it's long. A part that's a
   single point weighs next to nothing, so it's only sampled where nothing heavier could be.
@@ -63,5 +65,8 @@
   fit in memory stops the program.
 - A picture's step is a look at one copy, and the first is at the whole shape. Its empty pixels are
   all decided by its last step.
+- A part that shrinks by under about one in a million can leave no pieces of half a pixel. Then
+  `refine` fails with `too_fine` each time that it's called, the pixels that were decided stay, and
+  the rest stay undecided.
 - A picture takes 24 bytes for each pixel, and about 200 for each piece that shows. One that doesn't
   fit in memory stops the program.
