@@ -13,7 +13,7 @@ test "every point is on the shape from the start, and stays on it" (moves: List<
   for (menu, number) in [(u8(whole_menu), u8(0))] + moves {
     _ = orbit.advance(shape, Int(menu) % 3, F64(number) / 255.0)
     for i, point in orbit.points {
-      found = point * shape.bounds.radius + shape.bounds.center
+      found = point * shape.enclosing.radius + shape.enclosing.center
       expect allowed[i].any(x => (found - Point(x, 0)).length() < 1e-12)
     }
   }
@@ -24,6 +24,6 @@ test "a middle is the average of a menu's points, with no regard to their weight
     Part { name: "light", map: Affine.scaling(0.5, toward: Point(2, 1)), weight: 1.0 },
     Part { name: "heavy", map: Affine.scaling(0.5, toward: Point(4, 1)), weight: 1e9 },
   ])
-  middle = middles(shape)[whole_menu] * shape.bounds.radius + shape.bounds.center
+  middle = middles(shape)[whole_menu] * shape.enclosing.radius + shape.enclosing.center
   expect (middle - Point(3, 1)).length() < 1e-6
 }

@@ -221,7 +221,7 @@ fn footprint_of(shape: Shape, view: View, outline: Outline, seen: Sighting) -> F
   claim if result is some(area) { area.fits(view.width, view.height) }
 
   area = match seen {
-    :huge(map) => footprint.of_huge(map.after(placement.onto(shape.bounds)), outline, view)
+    :huge(map) => footprint.of_huge(map.after(placement.onto(shape.enclosing)), outline, view)
     :placed(placed) => footprint.of_placed(placed, outline, view)
   }
 

@@ -12,10 +12,10 @@ pub type Piece {
 }
 
 // What a piece needs of its shape.
-internal type Source { internal readonly names: List<Text>, bounds: Circle }
+internal type Source { internal readonly names: List<Text>, enclosing: Circle }
 
 internal fn Source.new(shape: Shape) -> Source {
-  Source { names: shape.parts.map(part => part.name), bounds: shape.bounds }
+  Source { names: shape.parts.map(part => part.name), enclosing: shape.enclosing }
 }
 
 internal fn Piece.new(take region: Region, take source: Frozen<Source>) -> Piece {
@@ -84,7 +84,7 @@ pub fn Piece.name_at(self, depth: Int) -> Text? {
 // Returns the pixel position of this piece's copy of a point. To draw the piece as a triangle, pass
 // it each corner of the base.
 pub fn Piece.place(self, point: Point) -> Point {
-  @from_unit_circle.apply((point - @source.bounds.center) / @source.bounds.radius)
+  @from_unit_circle.apply((point - @source.enclosing.center) / @source.enclosing.radius)
 }
 
 // Splits the shape until each piece's radius is at most `max_radius` pixels, and returns every

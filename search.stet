@@ -128,7 +128,7 @@ pub type Sighting = huge(ExactAffine) | placed(Placement)
 
 // Returns where a copy is, given its exact map, or none if its circle misses the window.
 fn sight(shape: Shape, view: View, take to_pixels: ExactAffine) -> Sighting? {
-  exact = to_pixels.after(placement.onto(shape.bounds))
+  exact = to_pixels.after(placement.onto(shape.enclosing))
   shift = max((exact.top_bit() else 0) - float_bits, 0)
   placed = Placement(exact, shift)
   if not touches(placed.circle(), corner(view) * F64(1).ldexp(-shift)) { return none }

@@ -122,10 +122,12 @@ internal const whole_menu = 0
 
 pub type Shape {
   pub readonly parts: List<Part>,
-  // Encloses the whole shape.
+  // Holds the whole shape.
   pub readonly bounds: Circle,
+  // Each map takes this circle into itself, so a copy of it holds all the smaller copies inside.
+  internal readonly enclosing: Circle,
   positions: Map<Text, Int>,
-  // Each part's map, for the coordinates in which `bounds` is the unit circle.
+  // Each part's map, for the coordinates in which `enclosing` is the unit circle.
   internal readonly steps: List<Affine>,
   internal readonly menus: List<Menu>,
   // For each part, the position of the menu of those that may follow it.
@@ -134,6 +136,7 @@ pub type Shape {
   claim every part in @parts { part.map.stretch() < 1.0 }
   claim every part in @parts { part.map.is_finite() }
   claim @bounds.center.is_finite() and @bounds.radius.is_finite()
+  claim @enclosing.center.is_finite() and @enclosing.radius.is_finite()
   claim @steps.size == @parts.size
   claim is_index_of(@parts, @positions)
   claim are_menus_of(@parts, @menus, @menu_after)
@@ -199,9 +202,9 @@ pub fn Shape.new(take parts: List<Part>) -> Shape fails ShapeProblem {
 
   positions = index_by_name(parts)
   (menus, menu_after) = build_menus(parts, positions)
-  circle = bounds.enclosing_circle(parts.map(part => part.map)) else fail :too_large
-  steps = parts.map(part => placement.step(part.map, circle))
-  Shape { parts, bounds: circle, positions, steps, menus, menu_after }
+  enclosing = bounds.enclosing_circle(parts.map(part => part.map)) else fail :too_large
+  steps = parts.map(part => placement.step(part.map, enclosing))
+  Shape { parts, bounds: enclosing, enclosing, positions, steps, menus, menu_after }
 }
 
 // No part of a shape lengthens any line, apart from rounding in the 15th digit. The lengths here

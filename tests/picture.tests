@@ -2,6 +2,7 @@
 
 import fractal { Affine, Part, Picture, Point, Sampler, Shape, View }
 import random
+import ../internals { enclosing }
 import ./samples { fern, maple, square }
 import ./reading { finished, kinds, label_at, labels }
 
@@ -186,7 +187,7 @@ fn agrees(picture: Picture, whole: Picture) -> Bool {
 test "if rounding leaves no pieces of half a pixel, every call fails and nothing is called empty" {
   set_time_limit(120s)
   shape = Shape([Part { name: "slow", map: Affine.scaling(0.9999999) }])
-  view = View(Point(0, 0), shape.bounds.radius * 1e-7, 3, 3)
+  view = View(Point(0, 0), enclosing(shape).radius * 1e-7, 3, 3)
   expect shape.pieces(view, 0.5) fails :too_fine
 
   var picture = Picture(shape, view)

@@ -1,5 +1,6 @@
 import fractal { Affine, Part, Piece, Point, Shape, Side, View }
 import random
+import ../internals { enclosing }
 import ../model { Matrix }
 import ./samples { Sketches, fern, gasket, quarters, sketched }
 
@@ -37,7 +38,7 @@ fn expect_as_model(shape: Shape, seen: Window, max_radius: F64, blind_depth: Int
   var met = 0
   var pending: List<(List<Text>, Matrix, List<Text>?)> = [([], seen.to_pixels, none)]
   while pending.pop() is some((ancestry, map, allowed)) {
-    placed = model.product(map, model.onto(shape.bounds))
+    placed = model.product(map, model.onto(enclosing(shape)))
     if met < pieces.size and labels[met] == ancestry {
       expect_piece(pieces[met], placed, seen.view, max_radius)
       met += 1
@@ -81,8 +82,8 @@ fn expect_piece(piece: Piece, placed: Matrix, view: View, max_radius: F64) {
 
 test "the pieces are those that exact arithmetic finds" (sketches: Sketches, x: i8, y: i8) {
   shape = sketched(sketches)
-  radius = max(shape.bounds.radius, 1.0)
-  center = shape.bounds.center + Point(F64(x), F64(y)) * radius / 200.0
+  radius = max(enclosing(shape).radius, 1.0)
+  center = enclosing(shape).center + Point(F64(x), F64(y)) * radius / 200.0
   expect_as_model(shape, window(center, radius), 12.0, blind_depth: 3)
 }
 
@@ -169,9 +170,9 @@ test "a circle that only just touches the window isn't skipped" {
   // The whole shape's circle rests on the window's right edge, from outside.
   shape = gasket()
   scale = 16.0
-  view = View(shape.bounds.center, F64(width) / scale, width, height)
+  view = View(enclosing(shape).center, F64(width) / scale, width, height)
     .panned(Point(F64(width) / 2.0, 0))
-    .panned(Point(shape.bounds.radius * scale, 0))
+    .panned(Point(enclosing(shape).radius * scale, 0))
   expect shape.pieces(view, 100.0).map(piece => piece.depth()) == [0]
   expect shape.pieces(view.panned(Point(1e-9, 0)), 100.0).is_empty()
 }
@@ -195,8 +196,8 @@ test "a piece has each of its ancestry's names at that depth, and no other" (ske
 
 test "a piece places a point where its ancestry's maps take it" (sketches: Sketches, x: i8, y: i8) {
   shape = sketched(sketches)
-  view = View(shape.bounds.center, 2.0 * max(shape.bounds.radius, 1.0), width, height)
-  point = shape.bounds.center + Point(F64(x), F64(y)) * shape.bounds.radius / 100.0
+  view = View(enclosing(shape).center, 2.0 * max(shape.bounds.radius, 1.0), width, height)
+  point = enclosing(shape).center + Point(F64(x), F64(y)) * shape.bounds.radius / 100.0
   for piece in shape.pieces(view, 8.0) {
     var mapped = point
     for name in reverse piece.ancestry() {
@@ -208,12 +209,12 @@ test "a piece places a point where its ancestry's maps take it" (sketches: Sketc
   }
 }
 
-test "a shape's circle holds each of its copies of that circle" (sketches: Sketches) {
+test "a shape's enclosing circle holds each of its copies of that circle" (sketches: Sketches) {
   shape = sketched(sketches)
   for part in shape.parts {
     expect model.holds(
-      shape.bounds,
-      model.product(model.matrix(part.map), model.onto(shape.bounds)),
+      enclosing(shape),
+      model.product(model.matrix(part.map), model.onto(enclosing(shape))),
     )
   }
 }
@@ -272,7 +273,7 @@ test "a visitor can stop the search" {
 
 test "an ancestry can be far deeper than the stack" {
   shape = Shape([Part { name: "slow", map: Affine.scaling(0.99999) }])
-  view = View(Point(0, 0), shape.bounds.radius, 64, 64)
+  view = View(Point(0, 0), enclosing(shape).radius, 64, 64)
   expect shape.pieces(view, 1.0).map(piece => piece.depth() > 400_000) == [true]
 }
 
