@@ -13,12 +13,12 @@ AncestryProblem is Shown {
   }
 }
 
-// Returns the view that the shape's enclosing circle just fits in.
+// Returns the view that `bounds` just fits in.
 pub fn Shape.view(self, width: Side, height: Side) -> View {
   @frame(placement.onto(@bounds), width, height)
 }
 
-// Returns the view that a piece's bounding circle just fits in, however deep the piece is. One
+// Returns the view that a piece's copy of `bounds` just fits in, however deep the piece is. One
 // that's a single point is shown at the scale of the whole shape.
 pub fn Shape.view_of(self, ancestry: [Text], width: Side, height: Side) -> View
     fails AncestryProblem {

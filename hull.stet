@@ -13,9 +13,14 @@ pub fn Hull.new(point: Point) -> Hull {
   Hull { upper: Chain { corners: [point] }, lower: Chain { corners: [-point] } }
 }
 
-// Returns the corners. The two where the chains meet are there twice.
-pub fn Hull.corners(self) -> List<Point> { @upper.corners + @lower.corners.map(corner => -corner) }
+// Returns the corners, clockwise.
+pub fn Hull.corners(self) -> List<Point> {
+  var corners = copy @upper.corners
+  for i in 1..@lower.corners.size - 1 { corners.push(-@lower.corners[i]) }
+  corners
+}
 
+// Counts the corners, and the two where the chains meet count twice.
 pub fn Hull.size(self) -> Int { @upper.corners.size + @lower.corners.size }
 
 pub fn Hull.has_corner(self, point: Point) -> Bool {

@@ -6,7 +6,7 @@
 // would leave for good.
 
 import ./geometry { Affine, Point }
-import ./shape { Shape }
+import ./shape { Menu, Shape }
 
 // The points are in the coordinates where the shape's enclosing circle is the unit circle.
 pub type Orbit { pub readonly points: List<Point> }
@@ -14,36 +14,40 @@ pub type Orbit { pub readonly points: List<Point> }
 // Every point starts on the shape. So no samples have to be thrown away while they approach it,
 // which could take any number of moves if a map barely shrinks.
 pub fn Orbit.new(shape: Shape) -> Orbit {
-  var known: List<Point?> = [none; shape.menus.size]
-  var is_visited = List.filled(shape.menus.size, false)
-  for start in 0..shape.menus.size {
+  Orbit { points: first_points(shape.steps, shape.menus, shape.menu_after) }
+}
+
+// Returns each menu's point whose ancestry always takes the first part that it may.
+pub fn first_points(steps: [Affine], menus: [Menu], menu_after: [Int]) -> List<Point> {
+  first_steps = menus.map(menu => steps[menu.parts[0]])
+  var known: List<Point?> = [none; menus.size]
+  var is_visited = List.filled(menus.size, false)
+  for start in 0..menus.size {
     // Taking the first part of each menu leads to a known point, or else round in a loop.
     var path = List<Int>(), menu = start
     while not is_visited[menu] {
       is_visited[menu] = true
       path.push(menu)
-      menu = shape.menu_after[shape.menus[menu].parts[0]]
+      menu = menu_after[menus[menu].parts[0]]
     }
 
-    var point =
-      known[menu] else loop_point(shape, path[path.find(menu) else panic("it's on this path")..])
+    var point = known[menu]
+      else loop_point(first_steps, path[path.find(menu) else panic("it's on this path")..])
     for earlier in reverse path {
-      point = first_step(shape, earlier).apply(point)
+      point = first_steps[earlier].apply(point)
       known[earlier] = point
     }
   }
 
-  Orbit { points: known.map(point => point else panic("every menu has been on a path")) }
+  known.map(point => point else panic("every menu has been on a path"))
 }
 
 // Returns the point whose ancestry goes round a loop of menus forever.
-fn loop_point(shape: Shape, menus: [Int]) -> Point {
+fn loop_point(first_steps: [Affine], menus: [Int]) -> Point {
   var once_round = Affine.scaling(1.0)
-  for menu in menus { once_round = once_round.after(first_step(shape, menu)) }
+  for menu in menus { once_round = once_round.after(first_steps[menu]) }
   once_round.fixed_point()
 }
-
-fn first_step(shape: Shape, menu: Int) -> Affine { shape.steps[shape.menus[menu].parts[0]] }
 
 // Moves one menu's point, given a number from 0 to 1, and returns it.
 pub fn Orbit.advance(edit self, shape: Shape, menu: Int, number: F64) -> Point {

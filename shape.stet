@@ -11,6 +11,7 @@ import ./search {
   Lineage, Region, Search, SearchProblem, covers, default_max_steps, path_of, pops_in_order,
   precedes, shown_circle,
 }
+import ./snug
 import ./view { Side, View }
 
 // One of the smaller copies.
@@ -122,7 +123,7 @@ internal const whole_menu = 0
 
 pub type Shape {
   pub readonly parts: List<Part>,
-  // Holds the whole shape.
+  // Holds the whole shape, snugly.
   pub readonly bounds: Circle,
   // Each map takes this circle into itself, so a copy of it holds all the smaller copies inside.
   internal readonly enclosing: Circle,
@@ -137,6 +138,7 @@ pub type Shape {
   claim every part in @parts { part.map.is_finite() }
   claim @bounds.center.is_finite() and @bounds.radius.is_finite()
   claim @enclosing.center.is_finite() and @enclosing.radius.is_finite()
+  claim @bounds.radius <= @enclosing.radius
   claim @steps.size == @parts.size
   claim is_index_of(@parts, @positions)
   claim are_menus_of(@parts, @menus, @menu_after)
@@ -202,9 +204,11 @@ pub fn Shape.new(take parts: List<Part>) -> Shape fails ShapeProblem {
 
   positions = index_by_name(parts)
   (menus, menu_after) = build_menus(parts, positions)
-  enclosing = bounds.enclosing_circle(parts.map(part => part.map)) else fail :too_large
+  maps = parts.map(part => part.map)
+  enclosing = bounds.enclosing_circle(maps) else fail :too_large
+  circle = snug.circle(maps, menus, menu_after, enclosing)
   steps = parts.map(part => placement.step(part.map, enclosing))
-  Shape { parts, bounds: enclosing, enclosing, positions, steps, menus, menu_after }
+  Shape { parts, bounds: circle, enclosing, positions, steps, menus, menu_after }
 }
 
 // No part of a shape lengthens any line, apart from rounding in the 15th digit. The lengths here

@@ -81,5 +81,5 @@ fn main() {
 
   flake = snowflake()
   Console.print("A snowflake from triangles, as pieces")
-  draw_pieces(flake, flake.view(width, height).zoomed(1.4))
+  draw_pieces(flake, flake.view(width, height).zoomed(1.05))
 }

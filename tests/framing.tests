@@ -1,5 +1,6 @@
 import fractal { Affine, Part, Point, Shape, View }
 import random
+import ../internals { enclosing }
 import ./samples { fern, gasket }
 
 // Returns an ancestry that never settles into a pattern.
@@ -8,11 +9,14 @@ fn wandering(names: [Text], depth: Size) -> List<Text> {
   List.filled_by(depth, _ => names[rng.below(names.size)])
 }
 
+// Expects a piece's copy of the shape's circle to be in the middle, with a radius of 24 pixels.
 fn expect_framed(shape: Shape, view: View, ancestry: [Text]) {
-  pieces = shape.pieces(view, 24.001)
+  looseness = enclosing(shape).radius / shape.bounds.radius
+  pieces = shape.pieces(view, 24.001 * looseness)
   framed = pieces.first_where(piece => piece.ancestry() == ancestry) else panic("it isn't there")
-  expect (framed.circle.center - Point(32, 24)).length() < 1e-4
-  expect framed.circle.radius.is_near(24.0, 1e-4)
+  middle = Point(F64(view.width), F64(view.height)) / 2
+  expect (framed.place(shape.bounds.center) - middle).length() < 1e-4
+  expect (framed.circle.radius / looseness).is_near(24.0, 1e-4)
 }
 
 test "the whole shape fits its view, at any size and distance" {
@@ -27,11 +31,7 @@ test "the whole shape fits its view, at any size and distance" {
   expect_framed(shape, shape.view(64, 48), [])
 }
 
-test "a tall view is fitted by its width" {
-  [whole] = fern().pieces(fern().view(48, 64), 24.001) else panic("it isn't one piece")
-  expect (whole.circle.center - Point(24, 32)).length() < 1e-4
-  expect whole.circle.radius.is_near(24.0, 1e-4)
-}
+test "a tall view is fitted by its width" { expect_framed(fern(), fern().view(48, 64), []) }
 
 test "a piece fits its view, however deep it is" {
   ancestry = wandering(["rest", "rest", "rest", "left", "right"], each(1, 30, 120))

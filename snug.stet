@@ -1,0 +1,201 @@
+// Finds a circle that fits a shape snugly.
+//
+// Each menu gets a hull around points of its own parts. A corner's copies are points of the shape
+// too, so they're added until none is further from its hull than `spare` times the share by which
+// its part shrinks. Then each part takes all that's within `spare` of one hull to within `spare` of
+// the next, so the shape is within `spare` of the whole menu's. And since the corners are on the
+// shape, no circle around it is smaller than the one around them.
+
+import ./bounds
+import ./geometry { Affine, Circle, Point, rounded_up, rounding, underflow }
+import ./hull { Hull }
+import ./orbit { first_points }
+import ./placement
+import ./shape { Menu, whole_menu }
+
+// A unit of work is one halving in a search among a hull's corners, and this many take about a
+// second. It's work that's counted, and not time, so that the same parts give the same circle.
+const most_work = 200_000_000
+
+// Returns a circle that holds the shape. It's `enclosing` if no smaller one is found.
+pub fn circle(maps: [Affine], menus: [Menu], menu_after: [Int], enclosing: Circle) -> Circle {
+  claim identical(result, enclosing)
+    or (result.center.is_finite() and underflow <= result.radius < enclosing.radius)
+
+  unit = centered_on_shape(maps, menus, menu_after, enclosing)
+  var growth = Growth(steps_in(unit, maps), menus, menu_after)
+  if not growth.finish() { return enclosing }
+
+  corners = growth.hulls[whole_menu].corners()
+  center = unit.center + middle(corners) * unit.radius
+  if not center.is_finite() { return enclosing }
+
+  // The center has been rounded, which matters for a small shape that's far from the origin.
+  rounded = bounds.displacement(constant(center), unit.center, unit.radius)
+    else panic("the center is near the unit circle")
+  reach = (farthest(corners, rounded) - rounded).length() + growth.margin()
+  radius = rounded_up(reach * unit.radius)
+  if underflow <= radius < enclosing.radius { Circle { center, radius } } else { enclosing }
+}
+
+// A shape can be 1e14 times smaller than its enclosing circle, and then floats can only measure it
+// from one of its own points. Finding that point rounds too, though far less with each round.
+fn centered_on_shape(
+  maps: [Affine],
+  menus: [Menu],
+  menu_after: [Int],
+  enclosing: Circle,
+) -> Circle {
+  var unit = enclosing
+  for _ in 0..3 {
+    point = first_points(steps_in(unit, maps), menus, menu_after)[whole_menu]
+    center = unit.center + point * unit.radius
+    if center.is_finite() { unit.center = center }
+  }
+
+  unit
+}
+
+fn steps_in(unit: Circle, maps: [Affine]) -> List<Affine> {
+  maps.map(map => placement.step(map, unit))
+}
+
+// Returns the center of close to the smallest circle around some points. Only a few of them decide
+// it, so the one that's furthest out is added to those until they're all inside.
+fn middle(points: [Point]) -> Point {
+  var deciding: List<Affine> = [constant(points[0])]
+  loop {
+    around = bounds.enclosing_circle(deciding) else panic("the points are near the unit circle")
+    point = farthest(points, around.center)
+    if (point - around.center).length() <= around.radius * 1.0001 { return around.center }
+    deciding.push(constant(point))
+  }
+}
+
+fn constant(point: Point) -> Affine { Affine { dx: point.x, dy: point.y } }
+
+fn farthest(points: [Point], from: Point) -> Point {
+  points.max_by(point => (point - from).length()) else panic("there's always a point")
+}
+
+// A corner whose copies have yet to be tested, and how far it moved its hull.
+type Corner { menu: Int, point: Point, gain: F64 }
+
+// If parts barely shrink, hulls grow in many small moves. Taking the largest first skips most.
+fn has_more_gain(a: Corner, b: Corner) -> Bool { a.gain > b.gain }
+
+type Growth {
+  steps: List<Affine>,
+  // For each part, the least share of its length that any line loses.
+  shrinkages: List<F64>,
+  // For each part, the menus that have it.
+  holders: List<List<Int>>,
+  // For each menu, the parts that it follows.
+  leaders: List<List<Int>>,
+  hulls: List<Hull>,
+  pending: Heap<Corner>,
+  // How far the furthest corner is from the origin.
+  extent: F64,
+  work: Int = 0,
+}
+
+fn Growth.new(take steps: List<Affine>, menus: [Menu], menu_after: [Int]) -> Growth {
+  points = first_points(steps, menus, menu_after)
+  var growth = Growth {
+    shrinkages: steps.map(step => 1.0 - step.stretch()),
+    holders: List.filled(steps.size, List<Int>()),
+    leaders: List.filled(menus.size, List<Int>()),
+    hulls: points.map(point => Hull(point)),
+    pending: Heap(),
+    extent: farthest(points, Point(0, 0)).length(),
+    steps,
+  }
+
+  for part, menu in menu_after { growth.leaders[menu].push(part) }
+  for at, menu in menus {
+    for part in menu.parts {
+      growth.holders[part].push(at)
+
+      // A part that barely shrinks could take any number of moves to get near its fixed point.
+      if menu_after[part] == at { _ = growth.offer(at, part, growth.steps[part].fixed_point()) }
+    }
+  }
+
+  growth
+}
+
+// The origin is on the shape, so this is from 0.5% to 1% of the smallest circle's radius.
+fn Growth.spare(self) -> F64 { @extent / 200.0 }
+
+// Bounds the error of copying a corner and measuring that copy's distance from a hull.
+fn Growth.error(self) -> F64 { rounding * @extent + underflow }
+
+// Returns how far from a hull a part's copy of a corner may seem to be, without being added.
+fn Growth.allowance(self, part: Int) -> F64 { max(@spare() * @shrinkages[part], @error()) }
+
+// Returns a bound on how far the shape is from the whole menu's hull, once that's finished.
+fn Growth.margin(self) -> F64 {
+  var margin = 0.0
+  for part, shrinkage in @shrinkages {
+    margin = max(margin, rounded_up((@allowance(part) + @error()) / shrinkage))
+  }
+
+  margin
+}
+
+// Grows the hulls until every copy of every corner is within its allowance. Returns false if that's
+// too much work.
+fn Growth.finish(edit self) -> Bool {
+  // The last round adds nothing, so it checks the final hulls however they were found.
+  loop {
+    for menu in 0..@hulls.size {
+      for point in @hulls[menu].corners() {
+        @pending.push(Corner { menu, point, gain: 0.0 }, has_more_gain)
+      }
+    }
+
+    var has_grown = false, room = 0
+    while @pending.pop(has_more_gain) is some(corner) {
+      if not @hulls[corner.menu].has_corner(corner.point) { continue }
+      if @offer_copies(corner) { has_grown = true }
+      if @work > most_work { return false }
+
+      // Corners that have been overtaken would otherwise pile up by the million.
+      if @pending.size > room {
+        @pending.retain(other => @hulls[other.menu].has_corner(other.point), has_more_gain)
+        room = 4 * @pending.size + 64
+      }
+    }
+
+    if not has_grown { return true }
+  }
+}
+
+// Offers each copy of a corner to the hulls that should hold it, and returns whether any grew.
+fn Growth.offer_copies(edit self, corner: Corner) -> Bool {
+  var has_grown = false
+  for i in 0..@leaders[corner.menu].size {
+    part = @leaders[corner.menu][i]
+    point = @steps[part].apply(corner.point)
+    for j in 0..@holders[part].size {
+      if @offer(@holders[part][j], part, point) { has_grown = true }
+    }
+  }
+
+  has_grown
+}
+
+// Adds a point of a part to a menu's hull, unless it's near enough already. Returns whether it did.
+fn Growth.offer(edit self, menu: Int, part: Int, point: Point) -> Bool {
+  size = @hulls[menu].size()
+  @work += size.bit_width()
+  gain = @hulls[menu].distance(point)
+  if gain <= @allowance(part) { return false }
+
+  // A new corner takes several more searches, and moves those that come after it.
+  @work += 8 * size.bit_width() + size / 128
+  @hulls[menu].add(point)
+  @extent = max(@extent, point.length())
+  @pending.push(Corner { menu, point, gain }, has_more_gain)
+  true
+}

@@ -1,0 +1,80 @@
+// The circle around a shape, where the smallest one is known.
+
+import fractal { Affine, Part, Picture, Point, Shape, View }
+import ../internals { enclosing }
+import ./reading { finished }
+import ./samples { maple, quarters, square }
+
+fn dragon(weights: [F64?; 2] = [none, none]) -> Shape {
+  Shape([
+    Part { name: "a", map: Affine { xx: 0.5, xy: -0.5, yx: 0.5, yy: 0.5 }, weight: weights[0] },
+    Part {
+      name: "b",
+      map: Affine { xx: -0.5, xy: -0.5, yx: 0.5, yy: -0.5, dx: 1.0 },
+      weight: weights[1],
+    },
+  ])
+}
+
+// The unit square, and one copy of it that's scaled by `factor` and starts at (2, 0).
+fn two_squares(factor: F64) -> Shape {
+  names: List<Text> = ["0", "1", "2", "3"]
+  beside = Part { name: "e", map: Affine.scaling(factor).moved(Point(2, 0)) }
+  Shape((square([1.0; 4]).parts + [beside]).map(part => Part { ..part, followed_by: names }))
+}
+
+// Counts the columns from the first to the last that has a piece inside `ancestry`.
+fn width_of(shape: Shape, view: View, ancestry: [Text] = []) -> Int {
+  picture = finished(shape, view)
+  columns = List.filled_by(picture.width, x => x).filter(x => has_piece(picture, x, ancestry))
+  columns[columns.size - 1] - columns[0] + 1
+}
+
+fn has_piece(picture: Picture, x: Int, ancestry: [Text]) -> Bool {
+  for y in 0..picture.height {
+    piece = picture.piece_at(x, y) else continue
+    if ancestry.is_empty() or piece.ancestry().first_items(ancestry.size) == ancestry {
+      return true
+    }
+  }
+
+  false
+}
+
+test "the dragon fills its view, whatever its weights" {
+  set_time_limit(120s)
+  expect 0.7905 <= dragon().bounds.radius <= 0.8064
+  expect dragon([1.0, 9.0]).bounds == dragon().bounds
+  expect 555 <= width_of(dragon(), dragon().view(800, 600)) <= 573
+}
+
+test "a square loses its corners if no part may follow itself" {
+  expect 0.5270 <= quarters(["123", "023", "013", "012"]).bounds.radius <= 0.5376
+}
+
+test "a line loses its end if the last part may not follow itself" {
+  line = Shape([
+    Part { name: "a", map: Affine.scaling(0.5) },
+    Part { name: "b", map: Affine.scaling(0.5, toward: Point(1, 0)), followed_by: ["a"] },
+  ])
+  expect 0.3333 <= line.bounds.radius <= 0.3400
+}
+
+test "a forbidden copy takes up no room" {
+  expect 1.5337 <= two_squares(0.9).bounds.radius <= 1.5645
+}
+
+test "the maple leaf's circle is snug" { expect 3.694 <= maple().bounds.radius <= 3.769 }
+
+test "a circle that was snug already stays as it was" {
+  shape = square([1.0; 4])
+  expect shape.bounds == enclosing(shape)
+  expect shape.bounds.radius.is_near(0.70711, 5e-6)
+  expect (shape.bounds.center - Point(0.5, 0.5)).length() < 5e-6
+}
+
+test "a piece of the dragon fills its view, a thousand copies down" {
+  set_time_limit(120s)
+  ancestry: List<Text> = ["a"; 1000]
+  expect 55 <= width_of(dragon(), dragon().view_of(ancestry, 80, 60), ancestry) <= 60
+}
