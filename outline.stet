@@ -3,7 +3,7 @@
 // Where parts overlap, countless hidden copies line the edge of each one. Their circles stick out
 // past that edge, over pixels that a later part has yet to cover, but their outlines barely do.
 
-import ./geometry { Affine, Point, rounded_up, rounding }
+import ./geometry { Affine, Circle, Point, rounded_up, rounding }
 
 // The polygon's sides face points that are evenly spaced around a square, with this many to an
 // edge.
@@ -14,15 +14,25 @@ const sides = 4 * per_edge
 // allows, for parts that scale by up to about 0.9.
 const most_rounds = 300
 
+const unit_circle = Circle { center: Point(0, 0), radius: 1.0 }
+
 // It's in the coordinates where the shape's enclosing circle is the unit circle.
 pub type Outline {
   // For each side, a bound on the dot product of its direction with any point of the shape.
   reaches: List<F64>,
 }
 
-// Starts from the circle, and draws each side in as far as the parts' copies of the polygon allow.
-pub fn Outline.new(steps: [Affine]) -> Outline {
-  var outline = Outline { reaches: List.filled_by(sides, i => rounded_up(facing(i).length())) }
+// Starts from both of a shape's circles, and draws each side in as far as the parts' copies of the
+// polygon allow. Those copies ignore restrictions, so only `snug` keeps forbidden ones from taking
+// up room.
+pub fn Outline.new(steps: [Affine], snug: Circle = unit_circle) -> Outline {
+  var outline = Outline {
+    reaches: List.filled_by(sides, i => {
+      length = rounded_up(facing(i).length())
+      min(length, facing(i).dot(snug.center) + length * snug.radius + rounding)
+    }),
+  }
+
   for _ in 0..most_rounds {
     reaches = List.filled_by(sides, i => {
       min(outline.reaches[i], outline.reach_of_copies(steps, facing(i)))

@@ -1,6 +1,7 @@
 import ./bounds
 import ./model { Drawing }
 import ./placement
+import ./shape { Part, Shape }
 
 // Returns the dot product of a direction with where a map takes the origin.
 fn exact_reach(map: model.Matrix, direction: Point) -> model.Fraction {
@@ -40,4 +41,24 @@ test "a square's outline is the square, give or take rounding" {
       expect truth <= outline.reach(Point(F64(x), F64(y))) <= truth * (1.0 + 1e-12)
     }
   }
+}
+
+test "an outline holds a restricted shape, and keeps within its snug circle" {
+  // The shape is the line from (0, 0) to (1, 0), and one copy of it that ends at (2.875, 1).
+  followed_by: List<Text> = ["a", "b"]
+  shape = Shape([
+    Part { name: "a", map: Affine.scaling(0.5), followed_by },
+    Part { name: "b", map: Affine.scaling(0.5, toward: Point(1, 0)), followed_by },
+    Part { name: "c", map: Affine.scaling(0.875).moved(Point(2, 1)), followed_by },
+  ])
+
+  outline = Outline(shape.steps, shape.unit_bounds())
+  direction = Point(F64(each(-9..=9)), F64(each(-9..=9)))
+  reach = outline.reach(direction) * shape.enclosing.radius + direction.dot(shape.enclosing.center)
+  for end in [Point(0, 0), Point(1, 0), Point(2, 1), Point(2.875, 1)] {
+    expect direction.dot(end) <= reach
+  }
+
+  expect reach
+    <= direction.dot(shape.bounds.center) + direction.length() * shape.bounds.radius * 1.01
 }

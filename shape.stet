@@ -211,6 +211,16 @@ pub fn Shape.new(take parts: List<Part>) -> Shape fails ShapeProblem {
   Shape { parts, bounds: circle, enclosing, positions, steps, menus, menu_after }
 }
 
+// Returns `bounds`, for the coordinates in which `enclosing` is the unit circle.
+internal fn Shape.unit_bounds(self) -> Circle {
+  center = bounds.displacement(
+    Affine {}.moved(@bounds.center),
+    @enclosing.center,
+    @enclosing.radius,
+  ) else panic("the two circles overlap")
+  Circle { center, radius: @bounds.radius / @enclosing.radius }
+}
+
 // No part of a shape lengthens any line, apart from rounding in the 15th digit. The lengths here
 // are squared, and a line in any direction can be scaled to meet the `require`.
 pub proof fn no_part_lengthens_a_line(shape: Shape, at: Size, x: F64, y: F64) {

@@ -64,6 +64,17 @@ test "a forbidden copy takes up no room" {
   expect 1.5337 <= two_squares(0.9).bounds.radius <= 1.5645
 }
 
+test "two squares side by side fill their view" {
+  set_time_limit(120s)
+  shape = two_squares(0.9)
+  expect 553 <= width_of(shape, shape.view(800, 600)) <= 571
+}
+
+test "they can be drawn even if their pieces' circles are hundreds of times too large" {
+  shape = two_squares(0.999)
+  expect 55 <= width_of(shape, shape.view(80, 60)) <= 58
+}
+
 test "the maple leaf's circle is snug" { expect 3.694 <= maple().bounds.radius <= 3.769 }
 
 test "a circle that was snug already stays as it was" {
