@@ -89,3 +89,27 @@ test "a piece of the dragon fills its view, a thousand copies down" {
   ancestry: List<Text> = ["a"; 1000]
   expect 55 <= width_of(dragon(), dragon().view_of(ancestry, 80, 60), ancestry) <= 60
 }
+
+test "a small shape that's far from the origin is snug, though its center is rounded" {
+  corner = Point(1, -1) * each(1e6, 2e12)
+  line = Shape([
+    Part { name: "a", map: Affine.scaling(0.5, toward: corner) },
+    Part { name: "b", map: Affine.scaling(0.5, toward: corner + Point(1, 0)), followed_by: ["a"] },
+  ])
+  expect line.bounds.radius <= 0.34
+  for x in [0.0, 2.0 / 3.0] {
+    expect (line.bounds.center - corner - Point(x, 0)).length() <= line.bounds.radius
+  }
+}
+
+test "a shape that reaches past the largest float is still accepted" {
+  // It runs from 1e308 to 2e308, or without its end to 1.67e308.
+  followed_by: List<Text> = each(["a", "b"], ["a"])
+  var parts: List<Part> = [
+    Part { name: "a", map: Affine { xx: 0.5, dx: 0.5e308 } },
+    Part { name: "b", map: Affine { xx: 0.5, dx: 1e308 }, followed_by },
+  ]
+  if each(false, true) { parts.reverse() }
+  smallest = if followed_by.size == 2 { 0.5e308 } else { 1e308 / 3.0 }
+  expect smallest <= Shape(parts).bounds.radius <= smallest * 1.02
+}
