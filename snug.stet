@@ -33,7 +33,7 @@ pub fn circle(maps: [Affine], menus: [Menu], menu_after: [Int], enclosing: Circl
   // The center has been rounded, which matters for a small shape that's far from the origin.
   rounded = bounds.displacement(constant(center), unit.center, unit.radius)
     else panic("the center is near the unit circle")
-  reach = (farthest(corners, rounded) - rounded).length() + growth.margin()
+  reach = (farthest(corners, rounded) - rounded).length() + growth.margin(menus, menu_after)
   radius = rounded_up(reach * unit.radius)
   if underflow <= radius < enclosing.radius { Circle { center, radius } } else { enclosing }
 }
@@ -134,13 +134,30 @@ fn Growth.error(self) -> F64 { rounding * @extent + underflow }
 fn Growth.allowance(self, part: Int) -> F64 { max(@spare() * @shrinkages[part], @error()) }
 
 // Returns a bound on how far the shape is from the whole menu's hull, once that's finished.
-fn Growth.margin(self) -> F64 {
-  var margin = 0.0
-  for part, shrinkage in @shrinkages {
-    margin = max(margin, rounded_up((@allowance(part) + @error()) / shrinkage))
+fn Growth.margin(edit self, menus: [Menu], menu_after: [Int]) -> F64 {
+  gaps = List.filled_by(@steps.size, part => @allowance(part) + @error())
+  var widest = 0.0
+  for part, gap in gaps { widest = max(widest, rounded_up(gap / @shrinkages[part])) }
+
+  // That's wider than `spare` if a part shrinks so little that rounding could build up in it. It
+  // can't unless the part is repeated, which shows in the margins that each menu's parts pass on.
+  var margins = List.filled(menus.size, widest)
+  while margins[whole_menu] > 1.1 * @spare() and @work <= most_work {
+    narrower = List.filled_by(menus.size, at => {
+      var margin = 0.0
+      for part in menus[at].parts {
+        margin = max(margin, gaps[part] + @steps[part].stretch() * margins[menu_after[part]])
+      }
+
+      min(margins[at], rounded_up(margin))
+    })
+
+    if narrower == margins { break }
+    margins = narrower
+    @work += menus.sum(menu => 8 + menu.parts.size)
   }
 
-  margin
+  margins[whole_menu]
 }
 
 // Grows the hulls until every copy of every corner is within its allowance. Returns false if that's

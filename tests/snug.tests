@@ -64,6 +64,31 @@ test "a forbidden copy takes up no room" {
   expect 1.5337 <= two_squares(0.9).bounds.radius <= 1.5645
 }
 
+test "nor does it if its part only just shrinks" {
+  factor = 1.0 - each(1e-3, 1e-6, 1e-9, 1e-12, 1e-14)
+  bounds = two_squares(factor).bounds
+  expect bounds.radius <= 1.02 * Point(2.0 + factor, 1).length() / 2.0
+  for corner in [Point(0, 0), Point(0, 1), Point(2.0 + factor, 0), Point(2.0 + factor, factor)] {
+    expect (corner - bounds.center).length() <= bounds.radius
+  }
+}
+
+test "a part that only just shrinks, and follows itself, keeps the point that it leads to" {
+  // The shape is the line from (0, 0) to (1, 0), and one copy of it that ends at (2.9, 0).
+  shrinkage = F64(1).ldexp(each(-20, -37, -42, -46))
+  followed_by: List<Text> = ["a", "b"]
+  shape = Shape([
+    Part { name: "a", map: Affine.scaling(0.5), followed_by },
+    Part { name: "b", map: Affine.scaling(1.0 - shrinkage, toward: Point(1, 0)), followed_by },
+    Part { name: "c", map: Affine.scaling(0.9).moved(Point(2, 0)), followed_by },
+  ])
+
+  if shrinkage > 1e-12 { expect shape.bounds.radius <= 1.02 * 1.45 }
+  for end in [Point(0, 0), Point(2.9, 0)] {
+    expect (end - shape.bounds.center).length() <= shape.bounds.radius
+  }
+}
+
 test "two squares side by side fill their view" {
   set_time_limit(120s)
   shape = two_squares(0.9)
