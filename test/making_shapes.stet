@@ -1,0 +1,71 @@
+// Times the making of shapes: ordinary ones, the hardest that README.md says are always snug, and
+// ones whose snug circle would take far too long to find.
+
+import fractal { Affine, Part, Point, Shape }
+
+fn unrestricted(maps: [Affine]) -> List<Part> {
+  List.filled_by(maps.size, i => Part { name: "{i}", map: maps[i] })
+}
+
+fn never_repeated(maps: [Affine]) -> List<Part> {
+  names = List.filled_by(maps.size, i => "{i}")
+  unrestricted(maps)
+    .map(part => Part { ..part, followed_by: names.filter(name => name != part.name) })
+}
+
+// Returns maps that turn by different angles about points around a circle.
+fn ring(count: Size, factor: F64) -> List<Affine> {
+  List.filled_by(count, i => {
+    linear = Affine.scaling(factor).turned(F64(i % 7) * 3.0 - 8.0)
+    fixed = Affine.scaling(1.0).turned(F64(i) * 360.0 / F64(count)).apply(Point(1, 0))
+    linear.moved(fixed - linear.apply(fixed))
+  })
+}
+
+// Adds a part that's only used once. It moves the shape a little, and yet gives the enclosing
+// circle a radius of about 1,000. So a radius of under 100 shows that the search finished.
+fn with_decoy(parts: [Part]) -> List<Part> {
+  names = parts.map(part => part.name)
+  decoy = Part { name: "decoy", map: Affine.scaling(0.9999).moved(Point(0.1, 0)) }
+  (parts + [decoy]).map(part => Part { ..part, followed_by: part.followed_by else names })
+}
+
+// Keeps the shortest of a few times, since a busy machine only ever adds to one.
+fn is_made(label: Str, parts: [Part], within_time: Duration, most_radius: F64) -> Bool {
+  for _ in 0..3 {
+    start = Clock.monotonic()
+    radius = Shape(parts).bounds.radius
+    time = Clock.monotonic() - start
+    Console.print("{label}: a radius of {radius} in {time}")
+    if time < within_time { return radius <= most_radius }
+  }
+
+  false
+}
+
+fn main() -> u8 {
+  dragon = [
+    Affine { xx: 0.5, xy: -0.5, yx: 0.5, yy: 0.5 },
+    Affine { xx: -0.5, xy: -0.5, yx: 0.5, yy: -0.5, dx: 1.0 },
+  ]
+  maple = [
+    Affine { xx: 0.14, xy: 0.01, yy: 0.51, dx: -0.08, dy: -1.31 },
+    Affine { xx: 0.43, xy: 0.52, yx: -0.45, yy: 0.5, dx: 1.49, dy: -0.75 },
+    Affine { xx: 0.45, xy: -0.49, yx: 0.47, yy: 0.47, dx: -1.62, dy: -0.74 },
+    Affine { xx: 0.49, yy: 0.51, dx: 0.02, dy: 1.62 },
+  ]
+  square = List.filled_by(4, i => Affine.scaling(0.5, toward: Point(F64(i % 2), F64(i / 2))))
+
+  results = [
+    is_made("dragon", unrestricted(dragon), 100ms, 0.8064),
+    is_made("maple leaf", unrestricted(maple), 100ms, 3.769),
+    is_made("restricted square", never_repeated(square), 100ms, 0.5376),
+    is_made("square and a copy", with_decoy(unrestricted(square)), 100ms, 0.76),
+    is_made("10 parts at 0.99", with_decoy(never_repeated(ring(10, 0.99))), 5s, 100.0),
+    is_made("70 parts at 0.9", with_decoy(never_repeated(ring(70, 0.9))), 5s, 100.0),
+    is_made("220 parts at 0.5", with_decoy(never_repeated(ring(220, 0.5))), 5s, 100.0),
+    is_made("too slow a shrink", unrestricted(ring(3, 1.0 - 1e-9)), 5s, 1e9),
+    is_made("too many restrictions", never_repeated(ring(1000, 0.9)), 5s, 10.0),
+  ]
+  if results.all(passed => passed) { 0 } else { 1 }
+}
