@@ -195,3 +195,18 @@ test "if rounding leaves no pieces of half a pixel, every call fails and nothing
   expect picture.refine(1) fails :too_fine
   expect kinds(picture) == (9, 0, 0) and not picture.is_finished()
 }
+
+test "a picture that fails that way keeps the pixels that it had decided" {
+  set_time_limit(120s)
+  followed_by: List<Text> = ["slow"]
+  shape = Shape([
+    Part { name: "near", map: Affine { dx: 1.0 }, followed_by },
+    Part { name: "slow", map: Affine.scaling(0.9999999), followed_by },
+    Part { name: "far", map: Affine { dx: 3e7 }, followed_by },
+  ])
+
+  var picture = Picture(shape, View(Point(0, 0), 3.0, 3, 3))
+  expect picture.refine(10_000_000) fails :too_fine
+  expect picture.refine(1) fails :too_fine
+  expect kinds(picture) == (8, 0, 1) and label_at(picture, 2, 1) == "near"
+}
