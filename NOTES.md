@@ -32,10 +32,10 @@ None.
   weight that isn't above zero, a follower that isn't a part, or a circle too large for floats.
 - A part that nothing may follow would have no points, so it's refused by name.
 - An ancestry may start with any part.
-- A shape has two circles, and each has a radius of at least 1e-150. The snug one is `shape.bounds`,
-  which views frame, and a forbidden copy takes up no room in it. The enclosing one is what
-  `shape.bounds` used to be: every map takes it into itself, so it ignores restrictions and can be
-  loose. Pieces' circles come from that one, and it's the one that has to fit in floats.
+- `shape.bounds` and the enclosing circle, which README.md describes, each have a radius of at least
+  1e-150. It's the enclosing circle that has to fit in floats for a shape to be accepted.
+- `shape.bounds` is the enclosing circle unless a smaller one is found, so one that's within about
+  0.5% of the smallest stays as it is.
 - `piece.place` gives numbers that aren't finite for a point over 1e308 radii from the shape.
 - A piece's bounding circle is the circle around its image of the enclosing circle. The one that's
   returned is larger by a bound on rounding, so a piece that misses the window by less is included.

@@ -1,5 +1,5 @@
 # fractal
-A Stet package for shapes that are made of smaller copies of themselves. You give it shrinking maps, or triangles that show where each copy goes, and may say which copy can follow which. It finds a circle around the shape, and gives you what a window shows, as labeled pieces, as a picture that has a piece at each pixel, or as a grid of densities. Zoom isn't limited by floats, so 1e900 is fine. It uses no ports.
+A Stet package for shapes that are made of smaller copies of themselves. You give it shrinking maps, or triangles that show where each copy goes, and may say which copy can follow which. It finds a snug circle around the shape, and gives you what a window shows, as labeled pieces, as a picture that has a piece at each pixel, or as a grid of densities. Zoom isn't limited by floats, so 1e900 is fine. It uses no ports.
 
 Add it with `stet add DIR scope/fractal`, where DIR is this folder. `stet run demo/main.stet` draws a fern and a snowflake in the terminal.
 
@@ -33,8 +33,8 @@ fn main() {
 | `Affine { xx, xy, yx, yy, dx, dy }` | A map. `Affine.scaling`, `turned`, `moved` and `after` also build one. |
 | `base.map_to(placed)` | Fits the map that takes one triangle to another. |
 | `Part { name, map, followed_by, weight }` | One copy. It holds the parts in `followed_by`, or by default all of them. `weight` sets how dense it's sampled, and is by default the share of area that the map keeps. |
-| `Shape(parts)` | Checks the parts, and fails with the name of one that doesn't shrink. `shape.bounds` is the enclosing circle. |
-| `shape.view(w, h)`, `shape.view_of(ancestry, w, h)`, `View(center, span, w, h)` | A window of w by h pixels on the whole shape, on one piece, or on any place. |
+| `Shape(parts)` | Checks the parts, and fails with the name of one that doesn't shrink. `shape.bounds` is a snug circle around the shape. |
+| `shape.view(w, h)`, `shape.view_of(ancestry, w, h)`, `View(center, span, w, h)` | A window of w by h pixels that just fits that circle, or one piece's copy of it, or is on any place. |
 | `view.zoomed(factor, anchor)`, `view.panned(offset)` | Another window, with no rounding. `pixel_of` and `point_at` convert positions. |
 | `shape.pieces(view, max_radius)` | Every piece whose circle touches the window, split down to `max_radius` pixels. `each_piece` passes them to a closure instead. |
 | `piece.circle`, `piece.ancestry()`, `piece.place(point)` | A piece's bounds, its names from the outside in, and where it has a point of the shape. |
@@ -59,6 +59,33 @@ No samples are thrown away, and they start from a fixed point. So if the heavy p
 Copies that overlap or are squashed flat, as on a fern's stem, can put billions of pieces in a zoomed window. A search then fails with `too_many_steps`, and never returns just some of them. A picture can usually show such a window. A search's `max_steps` is ten million unless you pass another. In a deep zoom, those can take half a minute or more, so an interactive program should pass fewer.
 
 On one core, a piece takes about 0.1 µs and a sample 30 ns, or several times that in a grid of gigabytes. Reaching a zoom of 1e300 takes about 0.1 s. A view never rounds, so its cost grows with the square of its history: 40,000 calls of `zoomed` take 11 s in all, and `view_of` takes 3 s for 16,000 names.
+
+## The circle around a shape
+`shape.bounds` holds every point of the shape, and its radius is at most 2% more than that of the smallest circle that does. A copy that you've forbidden takes up no room, and weights make no difference. The dragon or the maple leaf takes about a millisecond.
+
+Each shape also has an *enclosing circle*, which every map takes into itself. That one ignores restrictions, and can be far larger. `shape.bounds` is never larger than it, and may be as loose as it only for these shapes:
+
+- **One that's too small for floats to measure.** Its radius is under 1e-150, as a single point's is, or under 1e-13 of its distance from the origin. Or the middle of the shape is past the largest float.
+- **One with a part that shrinks by under one in a trillion,** if an ancestry can have that part again and again, since rounding could then build up to over 1%.
+- **One whose circle takes over about a second to find.** The search then gives up. It counts work and not time, so the same parts always give the same circle.
+
+The search only gives up on a shape that fits no row of this table. Count a link for each part, and for each name in each different `followed_by` list.
+
+| No part's `stretch()` is above | And the links are at most |
+|-:|-:|
+| 0.99 | 100 |
+| 0.9 | 5,000 |
+| 0.5 | 50,000 |
+
+Many other shapes are snug too, such as a spiral with one part that scales by 0.999999. Those where it gives up typically have several parts that scale by 0.999 or more, and either turn by a few degrees or may not follow themselves. It also gives up on 1,000 parts that each forbid a different one.
+
+A piece's circle is a copy of the enclosing circle. So where that's loose, a view of the whole shape or of one piece needs more pieces than the shape's size suggests. Take a square and one copy beside it, whose part `e` may not follow any part, at 800 by 600:
+
+| `e` scales by | The enclosing circle is larger by | A picture takes | Also |
+|-|-:|-:|-|
+| 0.9 | 6.5 times | 3.6 million steps, 0.5 s | `pieces` of half a pixel need more than the default `max_steps`. |
+| 0.999 | 630 times | 29 million steps, 4 s | |
+| 0.999999999 | 630 million times | not finished in 30 s | `Sampler` fails with `too_many_steps`. |
 
 ## Pictures
 This colors each pixel by its first name after the shared ones, and then dives into the piece at a pixel.
@@ -112,8 +139,8 @@ A copy is skipped, with all that it holds, once a close bound around it has no p
 | Picture | Steps | Time |
 |-|-:|-:|
 | The fern's stem at a span of 1e-50, 65 by 65 | 1,900 | 7 ms |
-| The whole fern, 800 by 600 | 540,000 | 0.2 s |
-| The whole maple leaf, 800 by 600 | 1.6 million | 0.5 s |
+| The whole fern, 800 by 600 | 550,000 | 0.2 s |
+| The whole maple leaf, 800 by 600 | 1.9 million | 0.5 s |
 | Inside the maple leaf at a span of 1e-16, 400 by 300 | 2.1 million | 0.8 s |
 | Inside a square of four parts that scale by 0.75, at a span of 1e-16, 400 by 300 | 4 million | 1.2 s |
 
@@ -136,6 +163,9 @@ Each proof is about calls that return, and takes floats as they really round. No
 - A shape has no map whose `stretch()` is 1 or more. If the maps are finite, it's refused as not shrinking exactly when one has such a stretch, and the name is that of such a part.
 - No part of a shape lengthens any line by as much as one part in 1e14. That's because `stretch()` understates by less than that, give or take 1e-18 on the squared length of a unit line. This is for a matrix whose numbers are within ±2, as an accepted one's are.
 - A scaled rotation or reflection whose stretch is below 1 shrinks, with no allowance at all. For other maps, that last part in 1e14 is only tested.
+
+**The circle**
+- The radius of `shape.bounds` is never more than the enclosing circle's, and its numbers are finite. That it holds the shape, and is snug, is only tested.
 
 **Turning**
 - Turning a finite map by 90 degrees only swaps its numbers and changes their signs. Four turns by the same multiple of 90 degrees give the same map back. What a single turn by another multiple gives is only tested.
@@ -165,10 +195,13 @@ These have the same limits as the proof of the search. They also share with the 
 These are compared with a model in exact arithmetic:
 - A map at the very edge of shrinking is accepted only if it shrinks in every direction.
 - Each map takes the enclosing circle into itself, so it holds the shape.
+- No point of a shape is outside `shape.bounds`, even if the shape is tiny, huge or far from the origin.
 - The bound on rounding covers the real error, even when it builds up over hundreds of steps.
 - Each piece's circle holds the true one, no piece whose true circle touches the window is missing, and none is split more than it has to be. That includes deep zooms where restricted copies meet, and shapes from about 1e-120 to 1e307 across.
 - A picture has no empty pixel where a piece has a point, and shows that piece or an earlier one there. Each piece that it shows is one that `pieces` returns, and touches its pixel.
 - A fitted map takes each corner to where it was placed, apart from the rounding of its six numbers.
+
+That `shape.bounds` is within 2% of the smallest is tested against a plain search in floats, and against known answers. It's also only tested that weights make no difference to it. The table of shapes that the search never gives up on comes from some 1,700 random shapes at those limits, none of which needed half of the work that's allowed. A script in test/ times one for each row.
 
 These are tested against known answers: that valid shapes are accepted, the other refusals, moving and framing views, `piece.place`, the pixel that a sample lands in, densities, that enough samples land in a window that shows the shape or else it's refused, and that one beside the shape isn't. `each_piece` takes the same steps as `pieces`, and is tested to give the same pieces.
 
