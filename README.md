@@ -65,7 +65,7 @@ On one core, a piece takes about 0.1 µs and a sample 30 ns, or several times th
 
 Each shape also has an *enclosing circle*, which every map takes into itself. That one ignores restrictions, and can be far larger. `shape.bounds` is never larger than it, and may be as loose as it only for these shapes:
 
-- **One that's too small for floats to measure.** Its radius is under 1e-150, as a single point's is, or under 1e-13 of its distance from the origin. Or the middle of the shape is past the largest float.
+- **One that's too small for floats to measure.** Its radius is under 1e-150, as a single point's is, or under 1e-13 of its distance from the origin. The same goes for one that reaches past the largest float.
 - **One with a part that shrinks by under one in a trillion,** if an ancestry can have that part again and again, since rounding could then build up to over 1%.
 - **One whose circle takes over about a second to find.** The search then gives up. It counts work and not time, so the same parts always give the same circle.
 

@@ -24,7 +24,7 @@ fn ring(count: Size, factor: F64) -> List<Affine> {
 
 // Adds a part that's only used once. It moves the shape a little, and yet gives the enclosing
 // circle a radius of about 1,000. So a radius of under 100 shows that the search finished.
-fn with_decoy(parts: [Part]) -> List<Part> {
+fn with_decoy(take parts: List<Part>) -> List<Part> {
   names = parts.map(part => part.name)
   decoy = Part { name: "decoy", map: Affine.scaling(0.9999).moved(Point(0.1, 0)) }
   (parts + [decoy]).map(part => Part { ..part, followed_by: part.followed_by else names })
