@@ -34,7 +34,7 @@ fn with_decoy(take parts: List<Part>) -> List<Part> {
 fn is_made(label: Str, parts: [Part], within_time: Duration, most_radius: F64) -> Bool {
   for _ in 0..3 {
     start = Clock.monotonic()
-    radius = Shape(parts).bounds.radius
+    radius = Shape(copy parts).bounds.radius
     time = Clock.monotonic() - start
     Console.print("{label}: a radius of {radius} in {time}")
     if time < within_time { return radius <= most_radius }
