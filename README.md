@@ -161,7 +161,7 @@ Each proof is about calls that return, and takes floats as they really round. No
 
 **Shrinking**
 - A shape has no map whose `stretch()` is 1 or more. If the maps are finite, it's refused as not shrinking exactly when one has such a stretch, and the name is that of such a part.
-- No part of a shape lengthens any line by as much as one part in 1e14. That's because `stretch()` understates by less than that, give or take 1e-18 on the squared length of a unit line. This is for a matrix whose numbers are within ±2, as an accepted one's are.
+- No part of a shape lengthens any line by as much as one part in 1e14.
 - A scaled rotation or reflection whose stretch is below 1 shrinks, with no allowance at all. For other maps, that last part in 1e14 is only tested.
 
 **The circle**
@@ -173,23 +173,24 @@ Each proof is about calls that return, and takes floats as they really round. No
 **Pieces**
 - No piece that `pieces` returns has a radius above `max_radius`.
 - Every piece's ancestry obeys the restrictions, and `view_of` accepts exactly the ancestries that do.
-- The search skips no piece, at any zoom. Take any allowed copy that's small enough, and work out the circles along its ancestry. If each passes the test against the window, then that copy or one that holds it is returned.
-- Each piece has the circle that's worked out along its ancestry, and that passed the test. Pieces are ordered by ancestry, with parts in the order that you gave them, and none is repeated or is inside another.
-- The test of one circle against the window never turns away a circle that has a point of the window in it, for numbers up to 1e12.
-
-The search is proved against `sighting`, in sighting.stet, which follows a single ancestry. The two share the arithmetic that places one copy, and the window's test for the whole shape and each copy down to the first that floats can place. So it's only tested that those circles hold the true ones, that those outer copies are tested rightly, and that a copy which touches the window is never lost because a circle around it missed.
-
-**Pictures**
-- A covered pixel's piece is a copy that the restrictions allow, with the circle that's worked out along its ancestry. Its radius is at most half a pixel, and it passed the test of touching that pixel.
-- Take any allowed copy that's as small as that, and a pixel that's within the bounds worked out for each copy along its ancestry. That pixel is never empty, and never shows a later piece, at any zoom and after any number of steps.
-- `refine` never changes a covered pixel's piece, and changes nothing once the picture is finished, which is the only time that a pixel is empty. It counts no more steps than it's given, and no fewer unless it finishes or fails.
+- `pieces` skips no copy that's allowed, is small enough and is found to touch the window, at any zoom. It returns that copy, or one that holds it.
+- Each piece has the circle that's worked out from its ancestry, and was found to touch the window.
+- Pieces are ordered by ancestry, with parts in the order that you gave them. None is repeated or is inside another.
 - `name_at` gives the name that's at that depth in a piece's ancestry, or none if there isn't one.
 
-These have the same limits as the proof of the search. They also share with the code the arithmetic of a copy's bounds, and of a circle touching a pixel. So it's only tested that every point of the shape is within those bounds, and that a circle which passes truly touches.
+**Pictures**
+- A covered pixel's piece is an allowed copy, with the circle that's worked out from its ancestry. Its radius is at most half a pixel, and it was found to touch that pixel.
+- If an allowed copy that's as small as that is found to reach a pixel, that pixel is never empty and never shows a later piece, at any zoom and after any number of steps.
+- A pixel that's decided never changes, and none is empty until the picture is finished.
+- `refine` counts no more steps than it's given, and no fewer unless it finishes or fails.
 
 **Grids**
 - The counts in a grid, plus the samples outside it, equal the samples recorded, and none is negative. A call of `sample` that succeeds records just as many as were asked for, whatever the numbers are.
-- Every allowed copy whose circle is wholly inside the window is in one that samples are aimed at, even if there are too many to aim at each. That has the same limits as the proof of the search. How many samples each gets is only tested.
+- Samples are aimed at every allowed copy that's found to be wholly inside the window, or at one that holds it. How many each gets, and where they land, is only tested.
+
+**What "found" leaves out.** The program works out a circle for a copy and for each copy that holds it, and checks them all against the window. A picture also works out closer bounds, and checks those and the small circles against the pixel. The proofs take those answers as given. So it's only tested that the circles and bounds hold the true copies, and that a copy is found where it truly is. That means two of the main rules rest on tests as well as proofs: that no piece which truly touches the window is missing, and that a pixel with a point of the shape is never empty.
+
+The check of one circle against the window does have a proof: it never turns away a circle that has a point of the window in it, for numbers up to 1e12. That proof leaves out the circle of the whole shape, and those of the outer copies in a deep zoom.
 
 ## What's only tested
 These are compared with a model in exact arithmetic:
