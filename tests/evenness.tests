@@ -27,3 +27,80 @@ test "a piece's samples don't come in clumps if the shape has many lists of foll
   expect grid.counts.count(hits => hits > 0) >= 14_500
   expect grid.counts.all(hits => hits <= 50)
 }
+
+type Weight = Int where 1 <= it <= 3
+type Quarter = Int where 0 <= it <= 3
+type Quarters = List<Quarter> where it.size <= 6
+type Doublings = Int where 0 <= it <= 7
+
+// How the next state is chosen: it counts the names, keeps the last few, is a jumble, or moves on
+// at every name until it stays in the last state for good.
+type Memory = counter | latest | jumble | one_way
+
+// A way to write the dust in a square's corners, with restrictions that forbid nothing. It has four
+// parts for each state, and each part is followed by the four of one state.
+data Writing { doublings: Doublings, memory: Memory, seed: u8 }
+
+fn Writing.states(self) -> Int { 1 << @doublings }
+
+fn Writing.state_after(self, part: Int) -> Int {
+  var rng = random.new(u64(Int(@seed) * 1000 + part))
+  match @memory {
+    :counter => (part / 4 + 1) % @states()
+    :latest => part % @states()
+    :jumble => rng.below(@states())
+    :one_way => min(part / 4 + 1, @states() - 1)
+  }
+}
+
+fn Writing.dust(self, weights: [Weight; 4]) -> Shape {
+  Shape(List.filled_by(4 * @states(), i => Part {
+    name: "{i}",
+    map: Affine.scaling(1.0 / 3.0, toward: Point(F64(i % 2), F64(1 - i / 2 % 2))),
+    followed_by: List.filled_by(4, quarter => "{4 * @state_after(i) + quarter}"),
+    weight: F64(weights[i % 4]),
+  }))
+}
+
+// Returns the mean of each cell's squared error, as a multiple of what independent samples give.
+fn unevenness(counts: [Int], shares: [F64]) -> F64 {
+  var total = 0.0
+  for i, count in counts {
+    expected = shares[i] * F64(counts.sum())
+    total += (F64(count) - expected).powi(2) / expected
+  }
+
+  total / F64(counts.size)
+}
+
+test "any copy's densities are those of its weights, however the restrictions are written" (
+  writing: Writing,
+  weights: [Weight; 4],
+  path: Quarters,
+) {
+  set_time_limit(120s)
+  var corner = Point(0, 0), span = 1.0
+  for quarter in path {
+    span /= 3.0
+    corner += Point(F64(quarter % 2), F64(1 - quarter / 2)) * 2.0 * span
+  }
+
+  // The copy just fills the window, so each of those that are five names further in is one pixel.
+  view = View(corner + Point(span, span) / 2.0, span, 243, 243)
+  grid = grid_of(writing.dust(weights), view, 50_000)
+  var counts = List<Int>(), shares = List<F64>()
+  for cell in 0..1024 {
+    var x = 0, y = 0, share = 1.0
+    for level in 0..5 {
+      quarter = (cell >> (2 * level)) % 4
+      x = 3 * x + quarter % 2 * 2
+      y = 3 * y + quarter / 2 * 2
+      share *= F64(weights[quarter]) / F64(weights.sum())
+    }
+
+    counts.push(grid.count_at(x, y))
+    shares.push(share)
+  }
+
+  expect counts.sum() > 49_900 and unevenness(counts, shares) < 1.5
+}
