@@ -1,20 +1,37 @@
 // Makes random points of a shape, by a chaos game that obeys the shape's restrictions.
 //
-// It keeps a point for each menu, which lies in one of that menu's parts. A move chooses a part,
-// and maps in the point of the menu that follows it. With a single menu, that's the usual game.
-// With several, it also reaches the parts that can't be returned to, which a single wandering point
-// would leave for good.
+// It keeps a point for each menu, which lies in one of that menu's parts. A new point comes from a
+// walk, which chooses an ancestry from the outside in until it's back at a menu that it has passed.
+// That menu's point is mapped out along the walk, and so is replaced too. With a single menu,
+// that's the usual game. With several, a walk that stopped any sooner would use the same point
+// again and again, and samples would come in clumps.
 
 import ./geometry { Affine, Point }
 import ./shape { Menu, Shape }
 
 // The points are in the coordinates where the shape's enclosing circle is the unit circle.
-pub type Orbit { pub readonly points: List<Point> }
+pub type Orbit {
+  pub readonly points: List<Point>,
+  stretches: List<F64>,
+  // The latest walk, and whether it passed each menu. They're only kept to save allocating them.
+  walk: List<Move> = [],
+  is_passed: List<Bool>,
+}
+
+type Move { menu: Int, part: Int }
+
+// A walk also stops in a copy that's this many times as large as the one it began in. Floats only
+// place copies below 2^25 pixels, so it makes no difference which of its points is used.
+const negligible = 1e-9
 
 // Every point starts on the shape. So no samples have to be thrown away while they approach it,
 // which could take any number of moves if a map barely shrinks.
 pub fn Orbit.new(shape: Shape) -> Orbit {
-  Orbit { points: first_points(shape.steps, shape.menus, shape.menu_after) }
+  Orbit {
+    points: first_points(shape.steps, shape.menus, shape.menu_after),
+    stretches: shape.steps.map(step => step.stretch()),
+    is_passed: List.filled(shape.menus.size, false),
+  }
 }
 
 // Returns each menu's point whose ancestry always takes the first part that it may.
@@ -49,12 +66,27 @@ fn loop_point(first_steps: [Affine], menus: [Int]) -> Point {
   once_round.fixed_point()
 }
 
-// Moves one menu's point, given a number from 0 to 1, and returns it.
-pub fn Orbit.advance(edit self, shape: Shape, menu: Int, number: F64) -> Point {
-  choices = shape.menus[menu]
-  part = choices.parts[choices.lottery.draw(number)]
-  point = shape.steps[part].apply(@points[shape.menu_after[part]])
-  @points[menu] = point
+// Moves one menu's point, given numbers from 0 to 1, and returns it.
+pub fn Orbit.advance<E>(edit self, shape: Shape, start: Int, random: fn() -> F64 fails E) -> Point
+    fails E {
+  while @walk.pop() is some(move) { @is_passed[move.menu] = false }
+
+  var menu = start, size = 1.0
+  while not @is_passed[menu] and size > negligible {
+    choices = shape.menus[menu]
+    part = choices.parts[choices.lottery.draw(random())]
+    @walk.push(Move { menu, part })
+    @is_passed[menu] = true
+    size *= @stretches[part]
+    menu = shape.menu_after[part]
+  }
+
+  var point = @points[menu]
+  for move in reverse @walk {
+    point = shape.steps[move.part].apply(point)
+    @points[move.menu] = point
+  }
+
   point
 }
 

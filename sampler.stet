@@ -91,8 +91,8 @@ pub fn Sampler.new(take shape: Shape, view: View, max_steps: Size = default_max_
 pub fn Sampler.log_share(self) -> F64 { @aim?.lottery.log_total else -F64.infinity() }
 
 // Records `count` more samples. `random` has to return independent numbers that are spread evenly
-// from 0 to 1, and it's called up to three times for each sample. After a failure, the grid has the
-// samples that were finished, and sampling can go on.
+// from 0 to 1. It's called twice for each sample, or more often if the shape has restrictions.
+// After a failure, the grid has the samples that were finished, and sampling can go on.
 pub fn Sampler.sample<E>(edit self, count: Size, random: fn() -> F64 fails E)
     fails BadRandomNumber | E {
   claim if succeeds { @grid.recorded == old @grid.recorded + count }
@@ -101,9 +101,7 @@ pub fn Sampler.sample<E>(edit self, count: Size, random: fn() -> F64 fails E)
   }
 
   edit aim = @aim else return @grid.record_outside(count)
-  for _ in 0..count {
-    @grid.record(aim.next(@shape, @grid.recorded, () => checked(random())))
-  }
+  for _ in 0..count { @grid.record(aim.next(@shape, () => checked(random()))) }
 }
 
 fn Aim.new(shape: Shape, regions: [Region]) -> Aim {
@@ -113,19 +111,10 @@ fn Aim.new(shape: Shape, regions: [Region]) -> Aim {
   Aim { orbit: Orbit(shape), targets, lottery }
 }
 
-// Returns the pixel position of a sample, given how many came before it.
-fn Aim.next<E>(edit self, shape: Shape, turn: Int, random: fn() -> F64 fails E) -> Point fails E {
-  at = @choose(shape, turn, random)
-  target = @targets[at]
-  target.to_pixels.apply(@orbit.advance(shape, target.menu, random()))
-}
-
-// Returns the position of the next sample's target.
-fn Aim.choose<E>(edit self, shape: Shape, turn: Int, random: fn() -> F64 fails E) -> Int fails E {
-  // A menu that no target has still feeds the others, so each one gets a turn.
-  if shape.menus.size > 1 { _ = @orbit.advance(shape, turn % shape.menus.size, random()) }
-
-  @lottery.draw(random())
+// Returns the pixel position of a sample.
+fn Aim.next<E>(edit self, shape: Shape, random: fn() -> F64 fails E) -> Point fails E {
+  target = @targets[@lottery.draw(random())]
+  target.to_pixels.apply(@orbit.advance(shape, target.menu, random))
 }
 
 fn checked(number: F64) -> F64 fails BadRandomNumber {

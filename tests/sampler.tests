@@ -47,7 +47,7 @@ test "densities follow the weights and restrictions, in the whole shape or a win
 }
 
 test "so do those in a window so wide that samples are only aimed at the whole shape" {
-  // The restricted parts' points then move only when they're given a turn.
+  // The restricted parts' points then move only on the way to the whole shape's.
   followers: [Str; 4] = each(["0123", "0123", "0123", "012"], ["123", "023", "013", "012"])
   sampler = sampled(quarters(followers), View(Point(0.5, 0.5), 2.0, 16, 16), 100_000)
   expect sampler.log_share() == 0.0 and sampler.grid.outside == 0
