@@ -50,7 +50,7 @@ fn finds_point(
   proved require every region in regions { region.is_true(shape, view) }
 
   inset = F64(min(view.width, view.height)) / 1000.0
-  on_shape = Orbit(shape).points
+  on_shape = first_points(shape.steps, shape.menus, shape.menu_after)
   var search = Search(shape, view, steps), rng = seeded.new(0)
   var pending = regions.filter(region => may_reach(region.placement, view, inset))
 

@@ -8,17 +8,19 @@
 
 import ./geometry { Affine, Point }
 import ./shape { Menu, Shape }
+import ./strides { Strides }
 
 // The points are in the coordinates where the shape's enclosing circle is the unit circle.
 pub type Orbit {
   pub readonly points: List<Point>,
-  stretches: List<F64>,
+  strides: List<Strides>,
   // The latest walk, and whether it passed each menu. They're only kept to save allocating them.
   walk: List<Move> = [],
   is_passed: List<Bool>,
 }
 
-type Move { menu: Int, part: Int }
+// A position among a menu's strides.
+type Move { menu: Int, choice: Int }
 
 // A walk also stops in a copy that's this many times as large as the one it began in. Floats only
 // place copies below 2^25 pixels, so it makes no difference which of its points is used.
@@ -29,7 +31,7 @@ const negligible = 1e-9
 pub fn Orbit.new(shape: Shape) -> Orbit {
   Orbit {
     points: first_points(shape.steps, shape.menus, shape.menu_after),
-    stretches: shape.steps.map(step => step.stretch()),
+    strides: List.filled_by(shape.menus.size, menu => Strides(shape, menu)),
     is_passed: List.filled(shape.menus.size, false),
   }
 }
@@ -67,33 +69,42 @@ fn loop_point(first_steps: [Affine], menus: [Int]) -> Point {
 }
 
 // Moves one menu's point, given numbers from 0 to 1, and returns it.
-pub fn Orbit.advance<E>(edit self, shape: Shape, start: Int, random: fn() -> F64 fails E) -> Point
-    fails E {
+pub fn Orbit.advance<E>(edit self, menu: Int, random: fn() -> F64 fails E) -> Point fails E {
+  choice = @strides[menu].lottery.draw(random())
+  stride = @strides[menu].list[choice]
+  if stride.menu == menu {
+    // Most walks end after one stride, and this is a quicker way to take those.
+    @points[menu] = stride.map.apply(@points[menu])
+  } else {
+    @walk_from(Move { menu, choice }, random)
+  }
+
+  @points[menu]
+}
+
+fn Orbit.walk_from<E>(edit self, first: Move, random: fn() -> F64 fails E) fails E {
   while @walk.pop() is some(move) { @is_passed[move.menu] = false }
 
-  var menu = start, size = 1.0
-  while not @is_passed[menu] and size > negligible {
-    choices = shape.menus[menu]
-    part = choices.parts[choices.lottery.draw(random())]
-    @walk.push(Move { menu, part })
-    @is_passed[menu] = true
-    size *= @stretches[part]
-    menu = shape.menu_after[part]
+  var next = first, size = 1.0
+  loop {
+    @walk.push(next)
+    @is_passed[next.menu] = true
+    stride = @strides[next.menu].list[next.choice]
+    size *= stride.stretch
+    if @is_passed[stride.menu] or size <= negligible { break }
+    next = Move { menu: stride.menu, choice: @strides[stride.menu].lottery.draw(random()) }
   }
 
-  var point = @points[menu]
   for move in reverse @walk {
-    point = shape.steps[move.part].apply(point)
-    @points[move.menu] = point
+    stride = @strides[move.menu].list[move.choice]
+    @points[move.menu] = stride.map.apply(@points[stride.menu])
   }
-
-  point
 }
 
 // Returns a point for each menu that's amid its parts, whatever their weights. It's an average of
 // points of the shape, so it's on any line that they're all on.
 pub fn middles(shape: Shape) -> List<Point> {
-  var points = Orbit(shape).points
+  var points = first_points(shape.steps, shape.menus, shape.menu_after)
   for _ in 0..32 {
     points = shape.menus.map(menu => {
       var total = Point(0, 0)

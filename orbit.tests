@@ -11,7 +11,7 @@ test "every point is on the shape from the start, and stays on it" (moves: List<
 
   var orbit = Orbit(shape)
   for (menu, number) in [(u8(whole_menu), u8(0))] + moves {
-    _ = orbit.advance(shape, Int(menu) % 3, () => F64(number) / 255.0)
+    _ = orbit.advance(Int(menu) % 3, () => F64(number) / 255.0)
     for i, point in orbit.points {
       found = point * shape.enclosing.radius + shape.enclosing.center
       expect allowed[i].any(x => (found - Point(x, 0)).length() < 1e-12)

@@ -10,7 +10,7 @@ import random as seeded
 import ./geometry { Affine, Circle, Point }
 import ./grid { Grid }
 import ./lottery { Lottery }
-import ./orbit { Orbit, middles }
+import ./orbit { Orbit, first_points, middles }
 import ./placement { Placement }
 import ./search { Region, Search, SearchProblem, covers, default_max_steps, shown_circle, sighting }
 import ./shape { Shape }
@@ -35,7 +35,6 @@ type Aim {
 
 pub type Sampler {
   pub readonly grid: Grid,
-  shape: Shape,
   // It's none if nothing touches the window.
   aim: Aim?,
 }
@@ -62,16 +61,16 @@ spec fn Target.is_at(self, shape: Shape, view: View, path: [Int]) -> Bool {
 // Makes a sampler whose grid is empty, and has a cell for each of the view's pixels. It fails
 // if `max_steps` is too few to aim samples well enough that they land in the window, or if the
 // window shows the shape but a heavy part on its edge would take the samples.
-pub fn Sampler.new(take shape: Shape, view: View, max_steps: Size = default_max_steps) -> Sampler
+pub fn Sampler.new(shape: Shape, view: View, max_steps: Size = default_max_steps) -> Sampler
     fails SearchProblem {
   claim if succeeds { result.grid.recorded == 0 }
 
   // Each copy that's inside the window is in one that samples are aimed at.
   claim if succeeds {
     every path: List<Int> {
-      if is_inside(old shape, view, path) {
+      if is_inside(shape, view, path) {
         result.aim is some(aim) and any target in aim.targets {
-          any depth in 0..=path.size { target.is_at(old shape, view, path[..depth]) }
+          any depth in 0..=path.size { target.is_at(shape, view, path[..depth]) }
         }
       }
     }
@@ -83,7 +82,7 @@ pub fn Sampler.new(take shape: Shape, view: View, max_steps: Size = default_max_
     aim is some(made) and made.targets[i].is_at(shape, view, regions[i].lineage.path())
   }
 
-  Sampler { grid: Grid(view.width, view.height), shape, aim }
+  Sampler { grid: Grid(view.width, view.height), aim }
 }
 
 // Returns the natural logarithm of the share of the shape's weight that samples are drawn from. A
@@ -101,7 +100,7 @@ pub fn Sampler.sample<E>(edit self, count: Size, random: fn() -> F64 fails E)
   }
 
   edit aim = @aim else return @grid.record_outside(count)
-  for _ in 0..count { @grid.record(aim.next(@shape, () => checked(random()))) }
+  for _ in 0..count { @grid.record(aim.next(() => checked(random()))) }
 }
 
 fn Aim.new(shape: Shape, regions: [Region]) -> Aim {
@@ -112,9 +111,9 @@ fn Aim.new(shape: Shape, regions: [Region]) -> Aim {
 }
 
 // Returns the pixel position of a sample.
-fn Aim.next<E>(edit self, shape: Shape, random: fn() -> F64 fails E) -> Point fails E {
+fn Aim.next<E>(edit self, random: fn() -> F64 fails E) -> Point fails E {
   target = @targets[@lottery.draw(random())]
-  target.to_pixels.apply(@orbit.advance(shape, target.menu, random))
+  target.to_pixels.apply(@orbit.advance(target.menu, random))
 }
 
 fn checked(number: F64) -> F64 fails BadRandomNumber {

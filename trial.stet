@@ -19,7 +19,7 @@ fn Trial.new(shape: Shape, view: View, regions: [Region], samples: Int) -> Trial
   var rng = seeded.new(0), aim = warmed_up(shape, regions, samples, edit rng)
   error = blur(regions)
   for _ in 0..samples {
-    point = aim.next(shape, () => rng.float())
+    point = aim.next(() => rng.float())
     if lands(point, view) {
       trial.landed += 1
       if depth_in(view, point) <= error { trial.on_edge += 1 }
@@ -41,7 +41,7 @@ fn Trial.is_crowded(self) -> Bool { @near_misses + @on_edge > 100 * (@landed - @
 // The orbit starts at a fixed point, which is just where people zoom, so it first gets to wander.
 fn warmed_up(shape: Shape, regions: [Region], turns: Int, edit rng: seeded.Rng) -> Aim {
   var aim = Aim(shape, regions)
-  for _ in 0..turns { _ = aim.next(shape, () => rng.float()) }
+  for _ in 0..turns { _ = aim.next(() => rng.float()) }
   aim
 }
 
@@ -60,7 +60,7 @@ fn enough_truly_land(shape: Shape, view: View, regions: [Region]) -> Bool {
   for _ in 0..most_samples {
     region = regions[aim.lottery.draw(rng.float())]
     inner = descend(shape, view, region, error, edit rng)
-    start = aim.orbit.advance(shape, inner.menu, () => rng.float())
+    start = aim.orbit.advance(inner.menu, () => rng.float())
 
     // The steps are applied one at a time, so that the point is rounded as a real sample is.
     var point = start
