@@ -104,3 +104,57 @@ test "any copy's densities are those of its weights, however the restrictions ar
 
   expect counts.sum() > 49_900 and unevenness(counts, shares) < 1.5
 }
+
+// The part that turns is written once, as two that take turns, or as two that can be mixed.
+type Arm = single | alternating | doubled
+type Slowness = Int where 0 <= it <= 12
+type Power = Int where 1 <= it <= 2
+
+// The spiral's weight within a distance of its eye goes as that distance to the `power`.
+data Spiral { slowness: Slowness, arm: Arm, power: Power, is_reversed: Bool }
+
+fn Spiral.shape(self) -> Shape {
+  scale = 1.0 - 0.01 * F64(10).pow(-F64(@slowness) / 2.0)
+  weight = scale.powi(@power)
+  a = Part { name: "a", map: Affine.scaling(scale).turned(17), weight }
+  b = Part { name: "b", map: Affine.scaling(0.01).moved(Point(1, 0)), weight: 1.0 - weight }
+  var parts: List<Part> = match @arm {
+    :single => [a, b]
+    :alternating => [
+      Part { ..a, followed_by: ["c", "b"] },
+      Part { ..a, name: "c", followed_by: ["a", "b"] },
+      Part { ..b, followed_by: ["a", "b"] },
+    ]
+    :doubled => [
+      Part { ..a, weight: weight / 2.0 },
+      Part { ..a, name: "c", weight: weight / 2.0 },
+      b,
+    ]
+  }
+
+  if @is_reversed { parts.reverse() }
+  Shape(parts)
+}
+
+type Halvings = Int where 0 <= it <= 16
+
+test "the eye of any spiral gets its samples from the start and steadily, or else is refused" (
+  spiral: Spiral,
+  halvings: Halvings,
+  seed: u8,
+) {
+  set_time_limit(120s)
+  view = View(Point(0, 0), F64(0.5).ldexp(-halvings), 16, 16)
+  var rng = random.new(u64(seed))
+  var sampler = Sampler(spiral.shape(), view, max_steps: 20_000) catch :too_many_steps(_) { return }
+  for _ in 0..2 {
+    before = sampler.grid.counts.sum()
+    sampler.sample(20_000, () => rng.float())
+    expect sampler.grid.counts.sum() - before >= 20_000 / 200
+  }
+
+  // The middle is the whole window at half the size.
+  landed = F64(sampler.grid.counts.sum())
+  middle = F64(sampler.grid.counts.chunks(16).list()[4..12].sum(row => row[4..12].sum()))
+  expect (middle / landed).is_near(F64(0.5).powi(spiral.power), 0.03 + 8.0 / landed.sqrt())
+}
