@@ -90,8 +90,9 @@ pub fn Sampler.new(shape: Shape, view: View, max_steps: Size = default_max_steps
 pub fn Sampler.log_share(self) -> F64 { @aim?.lottery.log_total else -F64.infinity() }
 
 // Records `count` more samples. `random` has to return independent numbers that are spread evenly
-// from 0 to 1. It's called twice for each sample, or more often if the shape has restrictions.
-// After a failure, the grid has the samples that were finished, and sampling can go on.
+// from 0 to 1. It's called twice for each sample, or more often if the shape has restrictions or
+// parts that barely shrink. After a failure, the grid has the samples that were finished, and
+// sampling can go on.
 pub fn Sampler.sample<E>(edit self, count: Size, random: fn() -> F64 fails E)
     fails BadRandomNumber | E {
   claim if succeeds { @grid.recorded == old @grid.recorded + count }

@@ -7,6 +7,13 @@ import ./shape { Shape }
 // The start of an ancestry, with its map and the menu of what may follow it.
 pub data Stride { map: Affine, stretch: F64, menu: Int, log_chance: F64 }
 
+// A new point has to shrink the one that it's made from by this much. Otherwise the two would be
+// nearly the same, and a long run of samples could all land or all miss.
+pub const most_stretch = 0.9
+
+// Whether it makes a new point for a menu out of the one that the menu has.
+pub fn Stride.renews(self, menu: Int) -> Bool { @menu == menu and @stretch <= most_stretch }
+
 // Each ancestry from a menu begins with just one of its strides, and each stride has the chance
 // that its parts would be chosen one at a time. So how long they are changes no density.
 pub data Strides { list: List<Stride>, lottery: Lottery }
@@ -17,14 +24,14 @@ const least_log_chance = F64(1.0 / 256.0).ln()
 // A shape's menus share this many joins, which take a few milliseconds.
 const most_joins = 1 << 16
 
-// Makes each stride long enough to get back to the menu, as far as those limits allow.
+// Makes each stride long enough to renew the menu's point, as far as those limits allow.
 pub fn Strides.new(shape: Shape, menu: Int) -> Strides {
   empty = Stride { map: Affine.scaling(1.0), stretch: 1.0, menu, log_chance: 0.0 }
   var pending = Deque<Stride>(), list = List<Stride>(), joins_left = most_joins / shape.menus.size
   empty.add_longer(shape, edit pending)
   while pending.pop_front() is some(stride) {
     joins = shape.menus[stride.menu].parts.size
-    if stride.menu != menu and stride.log_chance >= least_log_chance and joins <= joins_left {
+    if not stride.renews(menu) and stride.log_chance >= least_log_chance and joins <= joins_left {
       joins_left -= joins
       stride.add_longer(shape, edit pending)
     } else {

@@ -13,13 +13,21 @@ type Trial {
 }
 
 fn Trial.new(shape: Shape, view: View, regions: [Region], samples: Int) -> Trial {
-  var trial = Trial { samples }
-  if regions.is_empty() { return trial }
+  if regions.is_empty() { return Trial { samples } }
 
-  var rng = seeded.new(0), aim = warmed_up(shape, regions, samples, edit rng)
+  var trial = Trial { samples: 0 }, rng = seeded.new(0), aim = warmed_up(shape, regions, edit rng)
   error = blur(regions)
-  for _ in 0..samples {
-    point = aim.next(() => rng.float())
+
+  // If walks are long, it makes do with fewer samples. But those can land a dozen in a row, so an
+  // aim that seems good is always tried until that can't be luck.
+  most_moves = aim.orbit.moves + 16 * samples
+  while (trial.samples < samples and aim.orbit.moves < most_moves)
+      or (trial.has_enough() and trial.landed < wanted_hits) {
+    trial.samples += 1
+    region = regions[aim.lottery.draw(rng.float())]
+    point = region.placement.map.apply(aim.orbit.advance(region.lineage.menu, () => rng.float()))
+    if not is_fair(aim.orbit, region, view) { continue }
+
     if lands(point, view) {
       trial.landed += 1
       if depth_in(view, point) <= error { trial.on_edge += 1 }
@@ -39,21 +47,27 @@ fn Trial.is_in_doubt(self) -> Bool { @on_edge > @landed / 100 }
 fn Trial.is_crowded(self) -> Bool { @near_misses + @on_edge > 100 * (@landed - @on_edge + 1) }
 
 // The orbit starts at a fixed point, which is just where people zoom, so it first gets to wander.
-fn warmed_up(shape: Shape, regions: [Region], turns: Int, edit rng: seeded.Rng) -> Aim {
+fn warmed_up(shape: Shape, regions: [Region], edit rng: seeded.Rng) -> Aim {
   var aim = Aim(shape, regions)
-  for _ in 0..turns { _ = aim.next(() => rng.float()) }
+  for _ in 0..first_round_steps / 20 { _ = aim.next(() => rng.float()) }
   aim
 }
 
-// A closer trial ends when this many samples have landed. It may take a little over a hundred times
-// as many, so that chance doesn't turn away an aim that lands one in a hundred.
+// Whether the latest sample says anything about the rest. A stalled orbit could stay in the window
+// for a whole trial and then leave for good, unless the region has nowhere else for it to go.
+fn is_fair(orbit: Orbit, region: Region, view: View) -> Bool {
+  not orbit.is_stalled or is_tight(region.circle, view, edge_margin(view))
+}
+
+// A trial only succeeds when this many samples have landed. A closer one may take a little over a
+// hundred times as many, so that chance doesn't turn away an aim that lands one in a hundred.
 const wanted_hits = 1000
 const most_samples = 112 * wanted_hits
 
 // A slower and closer trial, which leaves out the samples that are only rounded in from outside.
 // Those draw a false line along the edge, so it also allows no more than one to twenty true ones.
 fn enough_truly_land(shape: Shape, view: View, regions: [Region]) -> Bool {
-  var rng = seeded.new(0), aim = warmed_up(shape, regions, first_round_steps / 20, edit rng)
+  var rng = seeded.new(0), aim = warmed_up(shape, regions, edit rng)
   var landed = 0, rounded_in = 0
   error = blur(regions)
   middle_of = middles(shape)
@@ -66,7 +80,7 @@ fn enough_truly_land(shape: Shape, view: View, regions: [Region]) -> Bool {
     var point = start
     for part in reverse inner.parts { point = shape.steps[part].apply(point) }
     point = region.placement.map.apply(point)
-    if not lands(point, view) { continue }
+    if not (lands(point, view) and is_fair(aim.orbit, region, view)) { continue }
 
     if is_from_outside(view, inner.map, point, middle_of[inner.menu] - start, error) {
       rounded_in += 1
