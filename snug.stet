@@ -6,6 +6,7 @@
 // the next, so the shape is within `spare` of the whole menu's. And since the corners are on the
 // shape, no circle around it is smaller than the one around them.
 
+import random
 import ./bounds
 import ./geometry { Affine, Circle, Point, rounded_up, rounding, underflow }
 import ./hull { Hull }
@@ -17,15 +18,22 @@ import ./shape { Menu, whole_menu }
 // second. It's work that's counted, and not time, so that the same parts give the same circle.
 const most_work = 200_000_000
 
+// Whether the shape fits a row of README.md's table, and so is promised a snug circle. Each row has
+// room for the rounding in `stretch`.
+fn is_promised(maps: [Affine], menus: [Menu]) -> Bool {
+  links = menus.sum(menu => menu.parts.size)
+  [(0.99, 100), (0.9, 5000), (0.5, 50_000)].any(((most_stretch, most_links)) => {
+    links <= most_links and maps.all(map => map.stretch() <= most_stretch + 1e-12)
+  })
+}
+
 // Returns a circle that holds the shape. It's `enclosing` if no smaller one is found.
 pub fn circle(maps: [Affine], menus: [Menu], menu_after: [Int], enclosing: Circle) -> Circle {
   claim identical(result, enclosing)
     or (result.center.is_finite() and underflow <= result.radius < enclosing.radius)
 
   unit = centered_on_shape(maps, menus, menu_after, enclosing)
-  var growth = Growth(steps_in(unit, maps), menus, menu_after)
-  if not growth.finish() { return enclosing }
-
+  var growth = grown(steps_in(unit, maps), menus, menu_after) else return enclosing
   corners = growth.hulls[whole_menu].corners()
   center = unit.center + middle(corners) * unit.radius
   if not center.is_finite() { return enclosing }
@@ -36,6 +44,24 @@ pub fn circle(maps: [Affine], menus: [Menu], menu_after: [Int], enclosing: Circl
   reach = (farthest(corners, rounded) - rounded).length() + growth.margin(menus, menu_after)
   radius = rounded_up(reach * unit.radius)
   if underflow <= radius < enclosing.radius { Circle { center, radius } } else { enclosing }
+}
+
+// Returns the finished hulls, or none if that's too much work.
+fn grown(steps: [Affine], menus: [Menu], menu_after: [Int]) -> Growth? {
+  claim if is_promised(steps, menus) { result is not none }
+
+  var order = List.filled_by(steps.size, part => part)
+  var growth = Growth(copy steps, menus, menu_after, order)
+  if growth.finish(most_work) { return growth }
+  if not is_promised(steps, menus) { return none }
+
+  // If each part is beside the last, each copy pokes just past the last, and a hull gets far more
+  // corners than it needs. Shuffling is kept for a second try, since it would shift every circle a
+  // little, and with it the pixels of a picture that only a piece's circle touches.
+  var rng = random.new(0)
+  rng.shuffle(edit order)
+  growth = Growth(copy steps, menus, menu_after, order)
+  if growth.finish(none) { growth } else { none }
 }
 
 // A shape can be 1e14 times smaller than its enclosing circle, and then floats can only measure it
@@ -99,7 +125,8 @@ type Growth {
   work: Int = 0,
 }
 
-fn Growth.new(take steps: List<Affine>, menus: [Menu], menu_after: [Int]) -> Growth {
+// `order` has each part's position, in the order that their copies are to be tested.
+fn Growth.new(take steps: List<Affine>, menus: [Menu], menu_after: [Int], order: [Int]) -> Growth {
   points = first_points(steps, menus, menu_after)
   var growth = Growth {
     shrinkages: steps.map(step => 1.0 - step.stretch()),
@@ -111,13 +138,15 @@ fn Growth.new(take steps: List<Affine>, menus: [Menu], menu_after: [Int]) -> Gro
     steps,
   }
 
-  for part, menu in menu_after { growth.leaders[menu].push(part) }
+  for part in order { growth.leaders[menu_after[part]].push(part) }
   for at, menu in menus {
-    for part in menu.parts {
-      growth.holders[part].push(at)
+    for part in menu.parts { growth.holders[part].push(at) }
 
-      // A part that barely shrinks could take any number of moves to get near its fixed point.
-      if menu_after[part] == at { _ = growth.offer(at, part, growth.steps[part].fixed_point()) }
+    // A part that barely shrinks could take any number of moves to get near its fixed point.
+    for part in copy growth.leaders[at] {
+      if growth.holders[part].last() == at {
+        _ = growth.offer(at, part, growth.steps[part].fixed_point())
+      }
     }
   }
 
@@ -161,8 +190,10 @@ fn Growth.margin(edit self, menus: [Menu], menu_after: [Int]) -> F64 {
 }
 
 // Grows the hulls until every copy of every corner is within its allowance. Returns false if that's
-// too much work.
-fn Growth.finish(edit self) -> Bool {
+// more work than a limit.
+fn Growth.finish(edit self, limit: Int?) -> Bool {
+  claim result or limit is not none
+
   // The last round adds nothing, so it checks the final hulls however they were found.
   loop {
     for menu in 0..@hulls.size {
@@ -175,7 +206,7 @@ fn Growth.finish(edit self) -> Bool {
     while @pending.pop(has_more_gain) is some(corner) {
       if not @hulls[corner.menu].has_corner(corner.point) { continue }
       if @offer_copies(corner) { has_grown = true }
-      if @work > most_work { return false }
+      if limit is some(most) and @work > most { return false }
 
       // Corners that have been overtaken would otherwise pile up by the million.
       if @pending.size > room {
