@@ -63,7 +63,7 @@ pub fn Piece.ancestry(self) -> List<Text> {
     invariant path_of(next).is_prefix_of(@lineage.path())
     invariant spells(names.reversed(), @lineage.path()[path_of(next).size..], @source.names)
 
-    names.push(@source.names[link.part])
+    names.grow_by(link.depth - depth_of(link.parent), @source.names[link.part])
     next = link.parent
   }
 

@@ -35,11 +35,18 @@ SearchProblem is Shown {
 }
 
 // A region's part, and the chain of those that hold it. Regions share the links of their ancestors.
+//
+// The part fills each position from its parent's depth up to its own. A part that barely shrinks
+// is repeated thousands of times in every piece, and that takes just one link.
 pub data Link { part: Int, depth: Int, parent: Frozen<Link>? }
+  where depth > (parent?.depth else 0) >= 0
+
+pub fn depth_of(link: Frozen<Link>?) -> Int { link?.depth else 0 }
 
 // Returns the positions of a chain's parts, from the outermost to the innermost.
 pub spec fn path_of(link: Frozen<Link>?) -> [Int] {
-  if link is some(last) { path_of(last.parent) + [last.part] } else { [] }
+  last = link else return []
+  path_of(last.parent) + List.filled(last.depth - depth_of(last.parent), last.part)
 }
 
 // Which copy a region is. The whole shape has no link.
@@ -53,10 +60,10 @@ pub data Lineage {
   outer_parts: Frozen<List<Int>>? = none,
 }
 
-pub fn Lineage.depth(self) -> Int { @link?.depth else 0 }
+pub fn Lineage.depth(self) -> Int { depth_of(@link) }
 
-// Returns the part at one position in the path. Past `outer_parts`, it follows a link for each part
-// that's further in.
+// Returns the part at one position in the path. Past `outer_parts`, it follows each link that's
+// further in.
 pub fn Lineage.part_at(self, depth: Int) -> Int? {
   claim if @is_consistent() { result == @path().get(depth) }
 
@@ -64,12 +71,11 @@ pub fn Lineage.part_at(self, depth: Int) -> Int? {
   if @outer_parts is some(parts) and depth < parts.value.size { return parts.value[depth] }
 
   var link: read Link = (try @link).value
-  for levels in 1..@depth() - depth {
-    invariant if @is_consistent() {
-      path_of(link.parent) + [link.part] == @path()[..@depth() - levels + 1]
-    }
+  while link.parent is some(outer) and depth < outer.depth {
+    invariant depth < link.depth
+    invariant if @is_consistent() { path_of(Frozen.of(link)) == @path()[..link.depth] }
 
-    link = (try link.parent).value
+    link = outer.value
   }
 
   link.part
@@ -84,7 +90,7 @@ fn Lineage.listed(self) -> Lineage {
   while next is some(link) {
     invariant path_of(next) + parts.reversed() == @path()
 
-    parts.push(link.part)
+    parts.grow_by(link.depth - depth_of(link.parent), link.part)
     next = link.parent
   }
 
@@ -111,8 +117,9 @@ fn Lineage.child(self, shape: Shape, choice: Int) -> Lineage {
 
   menu = shape.menus[@menu]
   part = menu.parts[choice]
+  parent = if @link is some(last) and last.part == part { last.parent } else { @link }
   Lineage {
-    link: Frozen.of(Link { part, depth: @depth() + 1, parent: @link }),
+    link: Frozen.of(Link { part, depth: @depth() + 1, parent }),
     menu: shape.menu_after[part],
     log_share: @log_share + menu.log_chances[choice],
     outer_parts: @outer_parts,

@@ -8,8 +8,8 @@ import ./geometry { Affine, Circle, Point, square }
 import ./lottery { Lottery }
 import ./placement
 import ./search {
-  Lineage, Region, Search, SearchProblem, covers, default_max_steps, path_of, pops_in_order,
-  precedes, shown_circle,
+  Lineage, Region, Search, SearchProblem, covers, default_max_steps, depth_of, path_of,
+  pops_in_order, precedes, shown_circle,
 }
 import ./snug
 import ./view { Side, View }
