@@ -185,7 +185,7 @@ fn Found.inner(self, shape: Shape, view: View, choice: Int) -> Found? {
   }
 
   // Only huge copies grow in number with the zoom, so listing them keeps each name quick to find.
+  // Each adds just one part to its parent's listing, so a step costs the same at any depth.
   lineage = @lineage.child(shape, choice)
-  is_root = @seen is :huge(_) and seen is :placed(_)
-  Found { seen, lineage: if is_root { lineage.listed() } else { lineage } }
+  Found { seen, lineage: if @seen is :huge(_) { lineage.listed() } else { lineage } }
 }

@@ -10,6 +10,7 @@ part cursor, sighting, proofs/search
 
 import ./exact { ExactAffine }
 import ./geometry { Affine, Circle, Point }
+import ./listing { Listing, part_in, parts_of, size_of }
 import ./placement { Placement, lowest_bit, touches }
 import ./shape { Shape, menu_extends_path, whole_menu }
 import ./view { View }
@@ -38,15 +39,39 @@ SearchProblem is Shown {
 //
 // The part fills each position from its parent's depth up to its own. A part that barely shrinks
 // is repeated thousands of times in every piece, and that takes just one link.
-pub data Link { part: Int, depth: Int, parent: Frozen<Link>? }
-  where depth > (parent?.depth else 0) >= 0
+pub type Link {
+  pub readonly part: Int,
+  pub readonly depth: Int,
+  pub readonly parent: Frozen<Link>?,
+}
+  claim @depth > depth_of(@parent) >= 0
 
 pub fn depth_of(link: Frozen<Link>?) -> Int { link?.depth else 0 }
 
 // Returns the positions of a chain's parts, from the outermost to the innermost.
 pub spec fn path_of(link: Frozen<Link>?) -> [Int] {
+  opaque
+
+  claim result.size == depth_of(link)
+
   last = link else return []
-  path_of(last.parent) + List.filled(last.depth - depth_of(last.parent), last.part)
+  path_of(last.parent) + repeated(last.part, last.depth - depth_of(last.parent))
+}
+
+pub spec fn repeated(part: Int, count: Int) -> [Int] {
+  opaque
+
+  claim result.size == max(count, 0) and every other in result { other == part }
+
+  if count <= 0 { [] } else { repeated(part, count - 1) + [part] }
+}
+
+// Returns a chain with one more part at its inner end.
+fn longer(link: Frozen<Link>?, part: Int) -> Frozen<Link> {
+  claim path_of(result) == path_of(link) + [part]
+
+  parent = if link is some(last) and last.part == part { last.parent } else { link }
+  Frozen.of(Link { part, depth: depth_of(link) + 1, parent })
 }
 
 // Which copy a region is. The whole shape has no link.
@@ -57,7 +82,7 @@ pub data Lineage {
   // The natural logarithm of its share of the shape's weight.
   log_share: F64 = 0.0,
   // The start of its path, so that those parts can be read without following every link.
-  outer_parts: Frozen<List<Int>>? = none,
+  outer_parts: Frozen<Listing>? = none,
 }
 
 pub fn Lineage.depth(self) -> Int { depth_of(@link) }
@@ -67,15 +92,14 @@ pub fn Lineage.depth(self) -> Int { depth_of(@link) }
 pub fn Lineage.part_at(self, depth: Int) -> Int? {
   claim if @is_consistent() { result == @path().get(depth) }
 
+  if part_in(@outer_parts, depth) is some(part) { return part }
   if not (0 <= depth < @depth()) { return none }
-  if @outer_parts is some(parts) and depth < parts.value.size { return parts.value[depth] }
 
-  var link: read Link = (try @link).value
+  var link: read Frozen<Link> = try @link
   while link.parent is some(outer) and depth < outer.depth {
-    invariant depth < link.depth
-    invariant if @is_consistent() { path_of(Frozen.of(link)) == @path()[..link.depth] }
+    invariant depth < link.depth and path_of(link).get(depth) == @path().get(depth)
 
-    link = outer.value
+    link = outer
   }
 
   link.part
@@ -83,19 +107,19 @@ pub fn Lineage.part_at(self, depth: Int) -> Int? {
 
 // Returns the same lineage, with all of its path in `outer_parts`.
 fn Lineage.listed(self) -> Lineage {
+  proved require @is_consistent()
   claim identical(result, Lineage { ..self, outer_parts: result.outer_parts })
-  claim result.outer_parts is some(parts) and parts.value == @path()
+  claim result.is_consistent()
 
-  var parts = List<Int>(), next = copy @link
-  while next is some(link) {
-    invariant path_of(next) + parts.reversed() == @path()
+  var rest = List<Int>()
+  start = size_of(@outer_parts)
+  for depth in start..@depth() {
+    invariant rest == @path()[start..depth]
 
-    parts.grow_by(link.depth - depth_of(link.parent), link.part)
-    next = link.parent
+    rest.push(@part_at(depth) else panic("the path is that long"))
   }
 
-  parts.reverse()
-  Lineage { ..self, outer_parts: Frozen.of(parts) }
+  Lineage { ..self, outer_parts: listing.extended(@outer_parts, rest) }
 }
 
 pub spec fn Lineage.path(self) -> [Int] { path_of(@link) }
@@ -107,7 +131,7 @@ pub spec fn Lineage.is_of(self, shape: Shape) -> Bool {
 
 // Whether its depth and its outer parts agree with its links.
 pub spec fn Lineage.is_consistent(self) -> Bool {
-  @depth() == @path().size and if @outer_parts is some(parts) { parts.value.is_prefix_of(@path()) }
+  @depth() == @path().size and parts_of(@outer_parts).is_prefix_of(@path())
 }
 
 // Returns the lineage of the copy at a position in this one's menu.
@@ -117,9 +141,8 @@ fn Lineage.child(self, shape: Shape, choice: Int) -> Lineage {
 
   menu = shape.menus[@menu]
   part = menu.parts[choice]
-  parent = if @link is some(last) and last.part == part { last.parent } else { @link }
   Lineage {
-    link: Frozen.of(Link { part, depth: @depth() + 1, parent }),
+    link: longer(@link, part),
     menu: shape.menu_after[part],
     log_share: @log_share + menu.log_chances[choice],
     outer_parts: @outer_parts,
