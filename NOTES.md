@@ -11,8 +11,9 @@ None.
    that I forbade it to follow.
 5. The counts in a density grid, plus the samples that fell outside it, equal the samples recorded.
 6. A fitted map takes each corner of my base triangle to the corner that I placed.
-7. If my window shows the shape, I get a grid with samples in it or a failure, and never a blank
-   grid that passes for an empty window. README.md says when a window shows the shape.
+7. If my window shows the shape, about one sample in a hundred or more lands, or I get a failure,
+   whatever the order of the parts. I never get a blank grid that passes for an empty window.
+   README.md says when a window shows the shape.
 8. Turning a map by a whole number of quarter turns loses nothing, so four of them give the same
    map back.
 9. A pixel of a picture that has a point of my shape in it is never called empty, at any zoom,
@@ -21,8 +22,9 @@ None.
 11. What I've been told about a pixel never changes, and doesn't depend on how I shared out the
     steps.
 12. The radius of the circle that I'm given is never more than the enclosing circle's, and is within
-    2% of the smallest unless README.md says that it may not be.
-13. The same parts always give the same circle, whatever their weights.
+    2% of the smallest, in any order of the parts, unless README.md says that it may not be.
+13. The same parts in the same order always give the same circle, whatever their weights.
+14. A grid's densities depend on the shape and its weights, and not on how I wrote its restrictions.
 
 ## Other rules
 - A transformation is always affine.
@@ -68,5 +70,13 @@ None.
 - A part that shrinks by under about one in a million can leave no pieces of half a pixel. Then
   `refine` fails with `too_fine` each time that it's called, the pixels that were decided stay, and
   the rest stay undecided.
-- A picture takes 24 bytes for each pixel, and about 200 for each piece that shows. One that doesn't
-  fit in memory stops the program.
+- A picture that doesn't fit in memory stops the program. Beside its shape, it takes up to about the
+  sum of these:
+  - 24 bytes for each pixel, and 200 for each piece that shows.
+  - 32 bytes for each change from one name to another in those pieces' ancestries. A start that
+    several share counts once, and repeating a name costs nothing.
+  - 320 bytes for each name of the longest ancestry that it looks at. That has at most about
+    ln(d) / (1 - s) names, where the enclosing circle is d pixels across and s is the largest
+    `stretch()`, and never more names than the picture has taken steps.
+  - 3 KB more for each of those names whose copy is over 30 million pixels across. That's for a zoom
+    of up to 1e300, and each further factor of 1e300 adds 1 KB.

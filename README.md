@@ -54,11 +54,17 @@ Samples are aimed at the window, so usually most land in it, at any zoom. If not
 
 A window shows the shape if some point of the shape is inside it by more than a thousandth of its shorter side. Then either about one sample in a hundred or more lands, with the right densities, or `Sampler` fails. Samples that are only rounded onto the edge from outside don't count. If a far heavier part is right on the edge, as at a seam of a weighted square, the failure is `crowded_edge`. Don't give it more steps, but try moving the window a little away from that part. A window that's only beside the shape, or that the shape only grazes, doesn't fail that way.
 
-No samples are thrown away, and they start from a fixed point. So if the heavy parts barely shrink, the first ones leave a trail: about 2,000 of them for parts that scale by 0.999, and about 22,000 for 0.9999.
+Aiming can take about a gigabyte, and can fail for a window that a picture shows easily:
+- **Where copies overlap heavily.** For a square of four parts that scale by 0.75, in `View(Point(0.4, 0.3), 0.001, 400, 300)`, `Sampler` takes 3 s and 940 MB, and fails with `too_many_steps`. A smaller `max_steps` takes less.
+- **On a deep piece of a squashed shape.** For the fern's `view_of` its right leaflet 100 times over, at 200 by 150, it fails that way after half a minute. The picture takes 8 ms.
+
+Each sample is made from an earlier point, by choosing parts until they've shrunk it by a tenth or more. So a grid is about as even with a slow spiral, or with thousands of `followed_by` lists, as with an ordinary shape, though a sample may take many of your numbers. None is thrown away, and they start from a fixed point, so the first few dozen leave a trail.
+
+That choosing is cut short if several heavy parts all scale by more than about 0.9999, or a single one by more than about 0.99999999. Then the samples wander slowly, the trail can be millions long, and `Sampler` usually fails with `too_many_steps` unless the whole shape is in the window.
 
 Copies that overlap or are squashed flat, as on a fern's stem, can put billions of pieces in a zoomed window. A search then fails with `too_many_steps`, and never returns just some of them. A picture can usually show such a window. A search's `max_steps` is ten million unless you pass another. In a deep zoom, those can take half a minute or more, so an interactive program should pass fewer.
 
-On one core, a piece takes about 0.1 µs and a sample 30 ns, or several times that in a grid of gigabytes. Reaching a zoom of 1e300 takes about 0.1 s. A view never rounds, so its cost grows with the square of its history: 40,000 calls of `zoomed` take 11 s in all, and `view_of` takes 3 s for 16,000 names.
+On one core, a piece takes about 0.1 µs and a sample 30 ns, or several times that in a grid of gigabytes. A sample takes about 1 µs with thousands of `followed_by` lists or with several heavy parts that scale by 0.999, and 5 µs or more if they scale by 0.9999. Reaching a zoom of 1e300 takes about 0.1 s. A view never rounds, so its cost grows with the square of its history: 40,000 calls of `zoomed` take 11 s in all, and `view_of` takes 3 s for 16,000 names.
 
 ## The circle around a shape
 `shape.bounds` holds every point of the shape, and its radius is at most 2% more than that of the smallest circle that does. A copy that you've forbidden takes up no room, and weights make no difference. The dragon or the maple leaf takes about a millisecond.
@@ -67,9 +73,9 @@ Each shape also has an *enclosing circle*, which every map takes into itself. Th
 
 - **One that's too small for floats to measure.** Its radius is under 1e-150, as a single point's is, or under 1e-13 of its distance from the origin. The same goes for one that reaches past the largest float.
 - **One with a part that shrinks by under one in a trillion,** if an ancestry can have that part again and again, since rounding could then build up to over 1%.
-- **One whose circle takes over about a second to find.** The search then gives up. It counts work and not time, so the same parts always give the same circle.
+- **One whose circle takes too long to find.** The search then gives up, usually after about a second, though it can take 3 s. It counts work and not time, so the same parts in the same order always give the same circle. Another order can give a slightly different one.
 
-The search only gives up on a shape that fits no row of this table. Count a link for each part, and for each name in each different `followed_by` list.
+The search never gives up on a shape that fits a row of this table, in any order, though making one at its limits can take up to about 5 s. Count a link for each part, and for each name in each different `followed_by` list.
 
 | No part's `stretch()` is above | And the links are at most |
 |-:|-:|
@@ -132,7 +138,7 @@ fn main() {
 
 A pixel that has a point of the shape is never empty. A covered pixel's piece is one that `pieces` has for a `max_radius` of 0.5, its circle touches the pixel, and no earlier piece has a point there. A pixel that only a circle touches may be covered or empty. A pixel that's decided never changes, and the finished picture is the same however you share out the steps. Weights make no difference.
 
-Ask for `shared_ancestry` once, as above, since it lists every name. After that, `name_at` is as quick for a picture's pieces at a zoom of 1e300 as with none, even where they share no names. For a piece from `pieces`, it takes longer the more names there are after the one that you ask for.
+Ask for `shared_ancestry` once, as above, since it lists every name. After that, `name_at` is as quick for a picture's pieces at a zoom of 1e300 as with none, even where they share no names. For a piece from `pieces`, it takes longer the more often the name changes after the one that you ask for.
 
 A copy is skipped, with all that it holds, once a close bound around it has no pixel that's still undecided. So hidden copies usually cost next to nothing. On one core, a step takes about 0.3 µs. One at a copy that's tens of millions of pixels across takes 3 to 10 µs at a zoom of up to 1e300, and one at a tall copy may look at each of its rows.
 
@@ -144,7 +150,16 @@ A copy is skipped, with all that it holds, once a close bound around it has no p
 | Inside the maple leaf at a span of 1e-16, 400 by 300 | 2.1 million | 0.8 s |
 | Inside a square of four parts that scale by 0.75, at a span of 1e-16, 400 by 300 | 4 million | 1.2 s |
 
-Some overlaps still cost too much, because many hidden copies are so near an undecided pixel that their bounds reach it. Until such a picture is finished, its empty pixels are undecided.
+**Very long ancestries cost memory,** even in a small picture: about 320 bytes for each name of the longest, and up to 3 KB in a deep zoom. A step adds at most one name, so you can limit that by the steps that you give. NOTES.md has the whole rule. Take a spiral whose one part scales by s and turns, and whose other scales by 0.02.
+
+| s | View | Memory |
+|-|-|-:|
+| 0.9999 | The whole shape, 200 by 150 | 20 MB |
+| 0.999999 | The same, after ten million steps | 1.6 GB |
+| 0.9999999 | The same, after ten million steps, which take 2 s | 3 GB |
+| 0.997 | Its eye at a span of 1e-300, 32 by 32 | 400 MB |
+
+Some overlaps still cost too much, because many hidden copies are so near an undecided pixel that their bounds reach it. Heavy overlap can stall even an unzoomed picture. Until such a picture is finished, its empty pixels are undecided.
 
 | What's slow | Example | Steps | Time |
 |-|-|-:|-:|
@@ -152,6 +167,8 @@ Some overlaps still cost too much, because many hidden copies are so near an und
 | | Its corner at a span of 1e-10, 64 by 64 | over 200 million | not finished in 60 s |
 | Many copies along a straight edge, past a zoom of about 1e13, unless they're in a flat part | A line of two parts that scale by 0.75, at a span of 1e-14, 800 by 9 | 460,000 | 3 s |
 | | The same at 1e-15 | over 10 million | not finished in 60 s |
+| Very heavy overlap, at any zoom | A triangle of three parts that scale by 0.9, whole, 200 by 150 | over 500 million | not finished in 85 s |
+| | A line of two parts that scale by 0.99, whole, 200 by 150 | over 500 million | not finished in 85 s |
 | Heavy overlap along an edge that's slanted in the whole shape | Inside a triangle of three parts that scale by 0.75, at a span of 1e-16, 400 by 300 | 78 million | 22 s |
 | Overlapping copies that a very deep zoom has drawn out into needles | Inside the maple leaf at a span of 1e-100, 400 by 300 | 3.8 million | 3.4 s |
 | | The same at 1e-300 | 8.7 million | 58 s |
@@ -166,6 +183,7 @@ Each proof is about calls that return, and takes floats as they really round. No
 
 **The circle**
 - The radius of `shape.bounds` is never more than the enclosing circle's, and its numbers are finite. That it holds the shape, and is snug, is only tested.
+- The search for it doesn't give up on a shape that the program finds to fit the table above. Finding that, and how long the search takes, is only tested.
 
 **Turning**
 - Turning a finite map by 90 degrees only swaps its numbers and changes their signs. Four turns by the same multiple of 90 degrees give the same map back. What a single turn by another multiple gives is only tested.
@@ -202,10 +220,10 @@ These are compared with a model in exact arithmetic:
 - A picture has no empty pixel where a piece has a point, and shows that piece or an earlier one there. Each piece that it shows is one that `pieces` returns, and touches its pixel.
 - A fitted map takes each corner to where it was placed, apart from the rounding of its six numbers.
 
-That `shape.bounds` is within 2% of the smallest is tested against a plain search in floats, and against known answers. It's also only tested that weights make no difference to it. The table of shapes that the search never gives up on comes from some 1,700 random shapes at those limits, none of which needed half of the work that's allowed. A script in test/ times one for each row.
+That `shape.bounds` is within 2% of the smallest is tested against a plain search in floats, and against known answers. It's also only tested that weights make no difference to it. Scripts in test/ time a shape for each row of the table, and check rings of parts at its limits in three orders.
 
-These are tested against known answers: that valid shapes are accepted, the other refusals, moving and framing views, `piece.place`, the pixel that a sample lands in, densities, that enough samples land in a window that shows the shape or else it's refused, and that one beside the shape isn't. `each_piece` takes the same steps as `pieces`, and is tested to give the same pieces.
+These are tested against known answers: that valid shapes are accepted, the other refusals, moving and framing views, `piece.place`, the pixel that a sample lands in, densities, that enough samples land in a window that shows the shape or else it's refused, and that one beside the shape isn't. So is that a grid is even, for many ways of writing the same restrictions, and that samples land steadily in the eye of a spiral. `each_piece` takes the same steps as `pieces`, and is tested to give the same pieces.
 
-For pictures, it's only tested that they finish, how many steps that takes, that sharing out the steps makes no difference, and that the counts and the shared ancestry agree with the pixels. Scripts in test/ time the coloring, and draw in the widest and the tallest window.
+For pictures, it's only tested that they finish, how many steps that takes, that sharing out the steps makes no difference, and that the counts and the shared ancestry agree with the pixels. Scripts in test/ time the coloring and the steps of a deep zoom, check spirals' memory against the rule in NOTES.md, and draw in the widest and the tallest window.
 
 Some things are only checked at run time, by a panic: that `count_at`, `pixel_at` and `piece_at` are given a pixel of the window, and that indexes and sums are in range.
