@@ -58,7 +58,7 @@ pub spec fn path_of(link: Frozen<Link>?) -> [Int] {
   path_of(last.parent) + repeated(last.part, last.depth - depth_of(last.parent))
 }
 
-pub spec fn repeated(part: Int, count: Int) -> [Int] {
+spec fn repeated(part: Int, count: Int) -> [Int] {
   opaque
 
   claim result.size == max(count, 0) and every other in result { other == part }
@@ -109,7 +109,7 @@ pub fn Lineage.part_at(self, depth: Int) -> Int? {
 fn Lineage.listed(self) -> Lineage {
   proved require @is_consistent()
   claim identical(result, Lineage { ..self, outer_parts: result.outer_parts })
-  claim result.is_consistent()
+  claim parts_of(result.outer_parts) == @path()
 
   var rest = List<Int>()
   start = size_of(@outer_parts)
