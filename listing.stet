@@ -43,7 +43,6 @@ pub fn part_in(listing: Frozen<Listing>?, position: Int) -> Int? {
 
   var chunk: read Listing = (try listing).value
   while position < chunk.end - chunk.parts.size {
-    invariant position < chunk.end
     invariant (parts_of(chunk.before) + chunk.parts).is_prefix_of(parts_of(listing))
 
     chunk = (try chunk.before).value

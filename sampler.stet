@@ -225,6 +225,8 @@ fn tightened(
   while search.steps < steps and loose.pop(is_heavier) is some(region) {
     invariant every other in loose.items() { other.is_true(shape, view) }
     invariant every other in tight { other.is_true(shape, view) }
+
+    // Splitting a region loses no copy that's inside the window.
     invariant every path: List<Int> {
       if is_inside(shape, view, path) and covers(old roots, path) {
         covers(tight, path) or covers(loose.items(), path)

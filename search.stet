@@ -114,8 +114,6 @@ fn Lineage.listed(self) -> Lineage {
   var rest = List<Int>()
   start = size_of(@outer_parts)
   for depth in start..@depth() {
-    invariant rest == @path()[start..depth]
-
     rest.push(@part_at(depth) else panic("the path is that long"))
   }
 
@@ -266,7 +264,6 @@ fn Search.split_huge(
 
   menu = @shape.menus[lineage.menu]
   @spend(menu.parts.size)
-  proof menu_extends_path(@shape, outer, lineage.menu)
   for choice, part in reverse menu.parts {
     invariant found.size >= kept and identical(found[..kept], old found)
     invariant every i in kept..found.size { is_waiting(@shape, @view, found[i].0, found[i].1) }
