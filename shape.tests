@@ -85,6 +85,24 @@ test "turning a map doesn't change its weight" {
   expect shape.menus[whole_menu].log_chances[1].exp().is_near(0.5, 1e-12)
 }
 
+test "of several mistakes, the kind that's checked first is the one that's reported" {
+  parts = [
+    half("a", ["z"]),
+    half("a"),
+    Part { ..half("b"), weight: 0.0 },
+    Part { name: "c", map: Affine.scaling(1.0) },
+    Part { name: "d", map: Affine { dx: F64.infinity() } },
+  ]
+  (count, message) = each(
+    (5, "the map of d has a number that isn't finite"),
+    (4, "the map of c doesn't shrink in every direction"),
+    (3, "the weight of b has to be finite and above zero"),
+    (2, "more than one part is named a"),
+    (1, "a is followed by z, which isn't a part"),
+  )
+  expect Shape(copy parts[..count]) fails problem and "{problem}" == message
+}
+
 test "a refusal's message has the name" {
   expect "{ShapeProblem.does_not_shrink("stem")}"
     == "the map of stem doesn't shrink in every direction"

@@ -3,7 +3,7 @@
 import fractal { Affine, Part, Picture, Point, Sampler, Shape, View }
 import random
 import ../internals { enclosing }
-import ./samples { fern, maple, square }
+import ./samples { fern, gasket, maple, restricted_square, square }
 import ./reading { finished, kinds, label_at, labels }
 
 // The square's parts are named 0, 1, 2 and 3.
@@ -50,12 +50,24 @@ test "the square's corner has the pixels whose left or top edge it's on, in a de
   }
 }
 
-test "a picture obeys restrictions" {
-  names: List<Text> = ["0", "1", "2", "3"]
-  shape = Shape(plain_square().parts
-    .map(part => Part { ..part, followed_by: names.filter(name => name != part.name) }))
+// The counts here were recorded from the package itself.
+test "a view 500 names into the gasket has the recorded picture, steps and pieces" {
+  runs = [("left", 300), ("right", 1), ("top", 200), ("left", 1), ("right", 1)]
+  ancestry = runs.flat_map(((name, count)) => List.filled(count, "{name}"))
+  view = gasket().view_of(ancestry, 32, 32).zoomed(4.0, anchor: Point(8.5, 23.5))
 
-  picture = finished(shape, View(Point(0.5, 0.5), 1.0, 64, 64))
+  picture = finished(gasket(), view)
+  expect picture.steps == 3064 and kinds(picture) == (0, 750, 274)
+  expect picture.shared_ancestry() == ancestry + ["left"]
+
+  pieces = gasket().pieces(view, 3.0)
+  expect pieces.size == 36 and pieces.all(piece => piece.ancestry().size == 508)
+  expect [299, 300, 301, 500, 501, 502].filter_map(depth => pieces[0].name_at(depth))
+    == ["left", "right", "top", "top", "left", "right"]
+}
+
+test "a picture obeys restrictions" {
+  picture = finished(restricted_square(), View(Point(0.5, 0.5), 1.0, 64, 64))
   expect 972 <= picture.covered_count() <= 2000
   for y in 0..64 {
     for x in 0..64 {

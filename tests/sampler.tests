@@ -1,6 +1,6 @@
 import fractal { Affine, BadRandomNumber, Grid, Part, Point, Sampler, Shape, View }
 import random
-import ./samples { Sketches, cut_line, fern, gasket, maple, quarters, sketched }
+import ./samples { Sketches, cut_line, fern, gasket, maple, quarters, restricted_square, sketched }
 
 fn sampled(shape: Shape, view: View, count: Size) -> Sampler {
   var rng = random.new(1), sampler = Sampler(shape, view)
@@ -253,4 +253,64 @@ test "when the numbers run out or one is bad, the finished samples are kept" {
   bad = each(-0.1, 1.1, F64.nan())
   expect sampler.sample(9, () => bad) fails BadRandomNumber { .. }
   expect sampler.grid.recorded == 2
+}
+
+test "no random number is asked for if nothing touches the window" {
+  var sampler = Sampler(restricted_square(), View(Point(5, 5), 1.0, 4, 4)), calls = 0
+  sampler.sample(50, () => {
+    calls += 1
+    2.0
+  })
+
+  expect calls == 0 and sampler.grid.recorded == 50 and sampler.grid.outside == 50
+}
+
+// The counts in the next two tests were recorded from the package itself. The true shares are none
+// in each corner, and a twelfth elsewhere.
+test "a seed gives the restricted square's recorded grid, from the recorded count of numbers" {
+  var sampler = Sampler(restricted_square(), View(Point(0.5, 0.5), 1.0, 4, 4))
+  var rng = random.new(1), calls = 0
+  sampler.sample(12_000, () => {
+    calls += 1
+    rng.float()
+  })
+
+  expect calls == 25_709 and sampler.grid.outside == 0
+  expect sampler.grid.counts
+    == [0, 970, 983, 0, 1003, 1065, 1035, 1051, 1008, 1021, 939, 1008, 0, 973, 944, 0]
+}
+
+test "a source that keeps failing partway through a sample gives the recorded grid" {
+  var sampler = Sampler(restricted_square(), View(Point(0.5, 0.5), 1.0, 4, 4))
+  var rng = random.new(1), failures = 0
+  while sampler.grid.recorded < 12_000 {
+    var requests = 0
+    sampler.sample(12_000 - sampler.grid.recorded, () => {
+      requests += 1
+      if requests == 8 { fail RanOut {} }
+      rng.float()
+    }) catch RanOut(_) {
+      failures += 1
+    }
+  }
+
+  expect failures == 4098 and sampler.grid.outside == 0
+  expect sampler.grid.counts
+    == [0, 932, 1026, 0, 1005, 1002, 997, 1016, 995, 1030, 1023, 997, 0, 1005, 972, 0]
+}
+
+test "two heavy parts that barely shrink can be sampled whole, but not in a zoom" {
+  set_time_limit(120s)
+  shape = Shape([
+    Part { name: "a", map: Affine.scaling(0.99999).turned(17) },
+    Part { name: "b", map: Affine.scaling(0.01).moved(Point(1, 0)) },
+    Part { name: "c", map: Affine.scaling(0.99999).turned(-40) },
+  ])
+
+  var rng = random.new(1), sampler = Sampler(shape, shape.view(16, 16), max_steps: 20_000)
+  sampler.sample(1000, () => rng.float())
+  expect sampler.grid.recorded == 1000 and sampler.grid.outside == 0
+
+  expect Sampler(shape, View(Point(0, 0), 0.01, 16, 16), max_steps: 20_000) fails problem
+    and "{problem}" == "the search needs more than max_steps, which is 20000"
 }

@@ -57,6 +57,16 @@ pub fn square(weights: [F64; 4]) -> Shape {
   }))
 }
 
+// The unit square, where no quarter may follow itself. The weights are the default ones.
+pub fn restricted_square() -> Shape {
+  names: List<Text> = ["0", "1", "2", "3"]
+  Shape(square([1.0; 4]).parts.map(part => Part {
+    ..part,
+    followed_by: names.filter(name => name != part.name),
+    weight: none,
+  }))
+}
+
 // Bit i of `allowed` lets part i follow. If that leaves none, there's no restriction.
 pub data Sketch { drawn: Drawn, allowed: u8 }
 pub type Sketches = List<Sketch> where 1 <= it.size <= 3
