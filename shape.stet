@@ -5,11 +5,11 @@ part framing, pieces
 import ./bounds
 import ./exact { Exact, ExactAffine, ExactPoint }
 import ./geometry { Affine, Circle, Point, square }
+import ./lineage { Lineage, depth_of, path_of }
 import ./lottery { Lottery }
 import ./placement
 import ./search {
-  Lineage, Region, Search, SearchProblem, covers, default_max_steps, depth_of, path_of,
-  pops_in_order, precedes, shown_circle,
+  Region, Search, SearchProblem, covers, default_max_steps, pops_in_order, precedes, shown_circle,
 }
 import ./snug
 import ./view { Side, View }
