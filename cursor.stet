@@ -3,16 +3,8 @@
 
 part of search
 
-// A copy whose circle touches the window.
-pub data Found { seen: Sighting, lineage: Lineage }
-
-// Whether it's a copy that the shape allows, and is where its path says.
-pub spec fn Found.is_true(self, shape: Shape, view: View) -> Bool {
-  is_waiting(shape, view, @seen, @lineage)
-}
-
 // A copy that's been entered, and the position in its menu of the next part to look at.
-type Fork { outer: Found, choice: Int }
+type Fork { outer: Region, choice: Int }
 
 // Whether the copy at the end of a path is one of the parts that are left, or is inside one.
 spec fn Fork.owes(self, shape: Shape, path: [Int]) -> Bool {
@@ -61,7 +53,7 @@ pub fn Cursor.new() -> Cursor { Cursor {} }
 pub fn Cursor.is_done(self) -> Bool { @has_started and @forks.is_empty() }
 
 // Looks at the next copy, and returns it unless its circle misses the window.
-pub fn Cursor.step(edit self, shape: Shape, view: View) -> Found? {
+pub fn Cursor.step(edit self, shape: Shape, view: View) -> Region? {
   proved require @is_of(shape, view) and not @is_done()
 
   claim @is_of(shape, view)
@@ -83,7 +75,7 @@ pub fn Cursor.step(edit self, shape: Shape, view: View) -> Found? {
     }
 
     @has_started = true
-    return Found { seen: try sight_whole(shape, view), lineage: Lineage {} }
+    return Region.whole(shape, view)
   }
 
   last = @forks.size - 1
@@ -101,7 +93,7 @@ fn Fork.is_done(self, shape: Shape) -> Bool {
 }
 
 // Does what `Cursor.step` does, for the parts of one copy.
-fn Fork.advance(edit self, shape: Shape, view: View) -> Found? {
+fn Fork.advance(edit self, shape: Shape, view: View) -> Region? {
   spec outer = (old @outer).lineage.path()
 
   proved require @outer.is_true(shape, view)
@@ -127,8 +119,12 @@ fn Fork.advance(edit self, shape: Shape, view: View) -> Found? {
 
   spec part = shape.menus[@outer.lineage.menu].parts[@choice]
   spec before = self
-  found = @outer.inner(shape, view, @choice)
+  var found = @outer.inner(shape, view, @choice)
   @choice += 1
+
+  // Only huge copies grow in number with the zoom, so listing them keeps each name quick to find.
+  // Each adds just one part to its parent's listing, so a step costs the same at any depth.
+  if @outer.is_huge() and edit found is some(inner) { inner.lineage = inner.lineage.listed() }
 
   prove every path: List<Int> {
     if is_shown(shape, view, path) and before.owes(shape, path) and not @owes(shape, path) {
@@ -142,7 +138,7 @@ fn Fork.advance(edit self, shape: Shape, view: View) -> Found? {
 }
 
 // Makes the parts of the copy that was just found come next. Otherwise they're skipped.
-pub fn Cursor.enter(edit self, shape: Shape, view: View, take found: Found) {
+pub fn Cursor.enter(edit self, shape: Shape, view: View, take found: Region) {
   spec outer = (old found).lineage.path()
 
   proved require @is_of(shape, view) and found.is_true(shape, view) and @is_past(shape, outer)
@@ -162,30 +158,4 @@ pub fn Cursor.enter(edit self, shape: Shape, view: View, take found: Found) {
   }
 
   @forks.push(fork)
-}
-
-// Returns the copy at a position in this one's menu, unless its circle misses the window.
-fn Found.inner(self, shape: Shape, view: View, choice: Int) -> Found? {
-  spec path = @lineage.path() + [shape.menus[@lineage.menu].parts[choice]]
-
-  proved require @is_true(shape, view)
-  require 0 <= choice < shape.menus[@lineage.menu].parts.size
-
-  claim (result is none) == (sighting(shape, view, path) is none)
-  claim if result is some(found) { found.is_true(shape, view) and found.lineage.path() == path }
-
-  part = shape.menus[@lineage.menu].parts[choice]
-  seen = match @seen {
-    :huge(outer) => try sight_part(shape, view, outer, part)
-    :placed(outer) => {
-      placed = outer.inner(shape.steps[part])
-      if not touches(placed.circle(), corner(view)) { return none }
-      Sighting.placed(placed)
-    }
-  }
-
-  // Only huge copies grow in number with the zoom, so listing them keeps each name quick to find.
-  // Each adds just one part to its parent's listing, so a step costs the same at any depth.
-  lineage = @lineage.child(shape, choice)
-  Found { seen, lineage: if @seen is :huge(_) { lineage.listed() } else { lineage } }
 }

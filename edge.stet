@@ -11,11 +11,12 @@ const clear_factor = 1024.0
 
 // Returns how many pixels rounding may move a point of any of the regions.
 fn blur(regions: [Region]) -> F64 {
+  proved require every region in regions { not region.is_huge() }
   claim result >= 0.0
 
   var largest = 0.0
   for region in regions {
-    if region.placement.error > largest { largest = region.placement.error }
+    if region.placement().error > largest { largest = region.placement().error }
   }
 
   largest
@@ -27,7 +28,7 @@ const followed_copies = 1000
 // Whether some point of the shape is inside the window by more than a thousandth of its shorter
 // side, or none if `steps` is too few to tell. `regions` has to hold all that the window shows.
 fn shows_shape(shape: Shape, view: View, regions: [Region], steps: Size) -> Bool? {
-  proved require every region in regions { region.is_true(shape, view) }
+  proved require every region in regions { region.is_placed(shape, view) }
 
   if finds_point(shape, view, regions, steps) is some(answer) { return answer }
 
@@ -47,29 +48,29 @@ fn finds_point(
   steps: Size,
   breadth: Size? = none,
 ) -> Bool? {
-  proved require every region in regions { region.is_true(shape, view) }
+  proved require every region in regions { region.is_placed(shape, view) }
 
   inset = F64(min(view.width, view.height)) / 1000.0
   on_shape = first_points(shape.steps, shape.menus, shape.menu_after)
   var search = Search(shape, view, steps), rng = seeded.new(0)
-  var pending = regions.filter(region => may_reach(region.placement, view, inset))
+  var pending = regions.filter(region => may_reach(region.placement(), view, inset))
 
   // Each round looks at a point of every region, and then splits them.
   while not pending.is_empty() {
-    invariant every region in pending { region.is_true(shape, view) }
+    invariant every region in pending { region.is_placed(shape, view) }
 
-    points = pending.map(region => region.placement.map.apply(on_shape[region.lineage.menu]))
+    points = pending.map(region => region.placement().map.apply(on_shape[region.lineage.menu]))
     if points.any(point => depth_in(view, point) > inset) { return true }
 
     var copies = List<Region>()
     for region in pending {
-      invariant every inner in copies { inner.is_true(shape, view) }
+      invariant every inner in copies { inner.is_placed(shape, view) }
 
       if breadth is some(few) and rng.below(pending.size) >= few { continue }
       search.split(region, edit copies) catch _ { return none }
     }
 
-    pending = copies.filter(inner => may_reach(inner.placement, view, inset))
+    pending = copies.filter(inner => may_reach(inner.placement(), view, inset))
   }
 
   false
@@ -78,23 +79,23 @@ fn finds_point(
 // Returns a sample of the regions that more steps would lead to. It's only good for a trial, since
 // it leaves most of them out.
 fn previewed(shape: Shape, view: View, regions: [Region]) -> List<Region> {
-  proved require every region in regions { region.is_true(shape, view) }
+  proved require every region in regions { region.is_placed(shape, view) }
 
   margin = edge_margin(view)
   var search = Search(shape, view, edge_round_steps), rng = seeded.new(0)
   var sample: List<Region> = regions
-  while not sample.all(region => is_tight(region.circle, view, margin)) {
-    invariant every region in sample { region.is_true(shape, view) }
+  while not sample.all(region => is_tight(region.circle(), view, margin)) {
+    invariant every region in sample { region.is_placed(shape, view) }
 
     lottery = Lottery(sample.map(region => region.lineage.log_share))
     var copies = List<Region>()
     for _ in 0..followed_copies {
-      invariant every inner in copies { inner.is_true(shape, view) }
+      invariant every inner in copies { inner.is_placed(shape, view) }
 
       // They're drawn by their weights, so each one stands for an equal share.
       var drawn = sample[lottery.draw(rng.float())]
       drawn.lineage.log_share = 0.0
-      if is_tight(drawn.circle, view, margin) {
+      if is_tight(drawn.circle(), view, margin) {
         copies.push(drawn)
       } else {
         search.split(drawn, edit copies) catch _ { return sample }
@@ -116,7 +117,9 @@ const deepest_descent = 200
 // Goes into smaller and smaller copies, chosen by their weights, until one is off the window's
 // edges or is nearly as thin as `error`. So a seam on an edge is left to one side of the copy.
 fn descend(shape: Shape, view: View, region: Region, error: F64, edit rng: seeded.Rng) -> Descent {
-  var inner = Descent { parts: [], map: region.placement.map, menu: region.lineage.menu }
+  proved require not region.is_huge()
+
+  var inner = Descent { parts: [], map: region.placement().map, menu: region.lineage.menu }
   while inner.parts.size < deepest_descent
       and axes(inner.map, view).any(axis => axis.crosses_edge(error)) {
     menu = shape.menus[inner.menu]

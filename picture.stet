@@ -8,7 +8,7 @@ import ./canvas { Canvas, touches_pixel }
 import ./footprint { Footprint }
 import ./outline { Outline }
 import ./placement
-import ./search { Cursor, Region, SearchProblem, Sighting, precedes, shown_circle, sighting }
+import ./search { Cursor, SearchProblem, Sighting, precedes, shown_circle, sighting }
 import ./shape { Piece, Shape, Source }
 import ./view { Side, View }
 
@@ -204,10 +204,9 @@ fn Picture.step(edit self) {
 
   match found.seen {
     :placed(placed) if placed.circle().radius <= max_radius => {
-      region = Region { placement: placed, circle: placed.circle(), lineage: found.lineage }
       covered_before = @canvas.covered
-      @canvas.paint(area, region.circle, @pieces.size)
-      if @canvas.covered > covered_before { @pieces.push(Piece(region, @source)) }
+      @canvas.paint(area, placed.circle(), @pieces.size)
+      if @canvas.covered > covered_before { @pieces.push(Piece(found, @source)) }
     }
 
     // A radius includes the error, which only grows, so splitting would never end.

@@ -19,8 +19,10 @@ internal fn Source.new(shape: Shape) -> Source {
 }
 
 internal fn Piece.new(take region: Region, take source: Frozen<Source>) -> Piece {
-  Region { placement: placed, circle, lineage } = take region
-  Piece { circle, from_unit_circle: placed.map, lineage, source }
+  proved require not region.is_huge()
+
+  placed = region.placement()
+  Piece { circle: placed.circle(), from_unit_circle: placed.map, lineage: region.lineage, source }
 }
 
 // Whether this is a copy that the window shows, is where its path says, and has its shape's names.
@@ -167,7 +169,7 @@ type Walk {
   pending: List<Region>,
 }
   claim @source.names == @search.shape.parts.map(part => part.name)
-  claim every region in @pending { region.is_true(@search.shape, @search.view) }
+  claim every region in @pending { region.is_placed(@search.shape, @search.view) }
   claim pops_in_order(@pending)
 
 // Whether all that's left comes after the piece.
@@ -229,10 +231,10 @@ fn Walk.next(edit self) -> Piece? fails SearchProblem {
       }
     }
 
-    if region.circle.radius <= @max_radius { return Piece(region, @source) }
+    if region.circle().radius <= @max_radius { return Piece(region, @source) }
 
     // A radius includes the error, which only grows, so splitting would never end.
-    if region.placement.error > @max_radius { fail :too_fine }
+    if region.placement().error > @max_radius { fail :too_fine }
     @search.split(region, edit @pending)
   }
 

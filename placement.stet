@@ -8,7 +8,16 @@ import ./geometry { Affine, Circle, Point, rounded_up, rounding }
 //
 // `error` bounds how far the map's offset is from the true one, plus the stretch of the difference
 // between its matrix and the true one. So no point of the unit circle is placed further off.
-pub type Placement { pub readonly map: Affine, pub readonly error: F64 }
+pub type Placement {
+  pub readonly map: Affine,
+  pub readonly error: F64,
+  // The circle's radius, which is asked for too often to work out each time.
+  radius: F64,
+}
+
+fn Placement.with_error(map: Affine, error: F64) -> Placement {
+  Placement { map, error, radius: rounded_up(map.stretch() + error) }
+}
 
 // An exact map from the plane to pixels may drop its bits below 2^lowest_bit after each step, which
 // keeps its numbers from growing with the depth. A shape's coordinates are below 2^1025, so even
@@ -19,18 +28,18 @@ const trimming_error = 1e-30
 // Rounds a map from the unit circle to pixels. The result is in units of 2^shift pixels.
 pub fn Placement.new(exact: ExactAffine, shift: Int) -> Placement {
   map = exact.to_floats(shift)
-  Placement { map, error: rounding * magnitude(map) + trimming_error }
+  Placement.with_error(map, rounding * magnitude(map) + trimming_error)
 }
 
 // Returns the placement of a smaller copy inside this one, given that copy's `step`. The step takes
 // the unit circle into itself, so it doesn't magnify the error that's already there.
 pub fn Placement.inner(self, step: Affine) -> Placement {
-  Placement { map: @map.after(step), error: rounded_up(@error + rounding * magnitude(@map)) }
+  Placement.with_error(@map.after(step), rounded_up(@error + rounding * magnitude(@map)))
 }
 
 // Returns a circle that holds the piece's true bounding circle.
 pub fn Placement.circle(self) -> Circle {
-  Circle { center: Point(@map.dx, @map.dy), radius: rounded_up(@map.stretch() + @error) }
+  Circle { center: Point(@map.dx, @map.dy), radius: @radius }
 }
 
 fn magnitude(map: Affine) -> F64 {

@@ -39,7 +39,7 @@ test "the error covers the rounding of each of a map's numbers" {
 test "a step adds enough error even when its products cancel" {
   map = Affine { xx: 1e6 / 3.0, xy: 1e6 / 7.0 }
   step = Affine { xx: 0.3, yx: -0.7, dx: 0.03, dy: -0.07 }
-  placement = Placement { map, error: 0.0 }.inner(step)
+  placement = Placement.with_error(map, 0.0).inner(step)
   expect_error_covers(placement, model.product(model.matrix(map), model.matrix(step)))
 }
 

@@ -105,8 +105,10 @@ pub fn Sampler.sample<E>(edit self, count: Size, random: fn() -> F64 fails E)
 }
 
 fn Aim.new(shape: Shape, regions: [Region]) -> Aim {
+  proved require every region in regions { not region.is_huge() }
+
   targets =
-    regions.map(region => Target { to_pixels: region.placement.map, menu: region.lineage.menu })
+    regions.map(region => Target { to_pixels: region.placement().map, menu: region.lineage.menu })
   lottery = Lottery(regions.map(region => region.lineage.log_share))
   Aim { orbit: Orbit(shape), targets, lottery }
 }
@@ -135,7 +137,7 @@ const edge_round_steps = 400_000
 // takes the samples from a window that shows the shape, it gets a round of its own.
 fn well_aimed(shape: Shape, view: View, max_steps: Size) -> List<Region> fails SearchProblem {
   claim if succeeds {
-    every region in result { region.is_true(shape, view) }
+    every region in result { region.is_placed(shape, view) }
   }
 
   claim if succeeds {
@@ -152,7 +154,7 @@ fn well_aimed(shape: Shape, view: View, max_steps: Size) -> List<Region> fails S
   var round_steps = first_round_steps, steps_left = max_steps - search.steps
   var trial = Trial(shape, view, regions, samples: round_steps / 20)
   while not trial.has_enough()
-      and not regions.all(region => is_tight(region.circle, view, later_margin)) {
+      and not regions.all(region => is_tight(region.circle(), view, later_margin)) {
     if steps_left <= 0 {
       // More steps would only lead to the last round.
       if is_edge_at_fault(shape, view, regions, trial) { break }
@@ -175,7 +177,7 @@ fn well_aimed(shape: Shape, view: View, max_steps: Size) -> List<Region> fails S
 // Whether the window shows the shape, and its edge would take the samples after any number of
 // steps. A trial that lands nothing clear of the edge may be aimed too widely to tell.
 fn is_edge_at_fault(shape: Shape, view: View, regions: [Region], trial: Trial) -> Bool {
-  proved require every region in regions { region.is_true(shape, view) }
+  proved require every region in regions { region.is_placed(shape, view) }
 
   is_crowded = trial.is_crowded()
     or (trial.landed == trial.on_edge
@@ -186,7 +188,7 @@ fn is_edge_at_fault(shape: Shape, view: View, regions: [Region], trial: Trial) -
 // Whether the window shows the shape, and yet too few samples truly land in it. If the first can't
 // be told, a grid that has samples is kept, and one that could pass for an empty window isn't.
 fn is_starved(shape: Shape, view: View, regions: [Region], trial: Trial, max_steps: Size) -> Bool {
-  proved require every region in regions { region.is_true(shape, view) }
+  proved require every region in regions { region.is_placed(shape, view) }
 
   steps = max(max_steps, edge_round_steps)
   if trial.has_enough() {
@@ -209,9 +211,9 @@ fn tightened(
   steps: Size,
 ) -> List<Region> {
   proved require margin >= 0.0
-  proved require every root in roots { root.is_true(shape, view) }
+  proved require every root in roots { root.is_placed(shape, view) }
   claim if succeeds {
-    every region in result { region.is_true(shape, view) }
+    every region in result { region.is_placed(shape, view) }
   }
 
   claim if succeeds {
@@ -223,8 +225,8 @@ fn tightened(
   var search = Search(shape, view, steps + shape.parts.size)
   var loose = Heap.of(roots, is_heavier), tight = List<Region>(), copies = List<Region>()
   while search.steps < steps and loose.pop(is_heavier) is some(region) {
-    invariant every other in loose.items() { other.is_true(shape, view) }
-    invariant every other in tight { other.is_true(shape, view) }
+    invariant every other in loose.items() { other.is_placed(shape, view) }
+    invariant every other in tight { other.is_placed(shape, view) }
 
     // Splitting a region loses no copy that's inside the window.
     invariant every path: List<Int> {
@@ -233,7 +235,7 @@ fn tightened(
       }
     }
 
-    if is_tight(region.circle, view, margin) {
+    if is_tight(region.circle(), view, margin) {
       tight.push(region)
     } else {
       copies.clear()
@@ -241,7 +243,7 @@ fn tightened(
 
       spec others = loose.items()
       for done, inner in copies {
-        invariant every other in loose.items() { other.is_true(shape, view) }
+        invariant every other in loose.items() { other.is_placed(shape, view) }
         invariant every path: List<Int> {
           if covers(others, path) or covers(copies[..done], path) { covers(loose.items(), path) }
         }

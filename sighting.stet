@@ -41,9 +41,12 @@ spec fn is_shown_inside(shape: Shape, view: View, outer: [Int], path: [Int]) -> 
 
 // Whether the region is a copy that the window shows, and is where its path says.
 pub spec fn Region.is_true(self, shape: Shape, view: View) -> Bool {
-  @lineage.is_of(shape)
-    and identical(sighting(shape, view, @lineage.path()), some(Sighting.placed(@placement)))
-    and identical(@circle, @placement.circle())
+  @lineage.is_of(shape) and identical(sighting(shape, view, @lineage.path()), some(@seen))
+}
+
+// Whether it's true, and floats can place it.
+pub spec fn Region.is_placed(self, shape: Shape, view: View) -> Bool {
+  @is_true(shape, view) and not @is_huge()
 }
 
 // Whether the copy at the end of a path is one of the regions, or is inside one.
@@ -66,14 +69,4 @@ pub spec fn pops_in_order(regions: [Region]) -> Bool {
       precedes(regions[j].lineage.path(), regions[i].lineage.path())
     }
   }
-}
-
-// This is `Region.is_true`, for a copy that the exact half of the search has yet to look at.
-spec fn is_waiting(shape: Shape, view: View, seen: Sighting, lineage: Lineage) -> Bool {
-  lineage.is_of(shape) and identical(sighting(shape, view, lineage.path()), some(seen))
-}
-
-// This is `covers`, for those copies.
-spec fn awaits(pending: [(Sighting, Lineage)], path: [Int]) -> Bool {
-  any waiting in pending { waiting.1.path().is_prefix_of(path) }
 }

@@ -13,6 +13,8 @@ type Trial {
 }
 
 fn Trial.new(shape: Shape, view: View, regions: [Region], samples: Int) -> Trial {
+  proved require every region in regions { not region.is_huge() }
+
   if regions.is_empty() { return Trial { samples } }
 
   var trial = Trial { samples: 0 }, rng = seeded.new(0), aim = warmed_up(shape, regions, edit rng)
@@ -25,7 +27,7 @@ fn Trial.new(shape: Shape, view: View, regions: [Region], samples: Int) -> Trial
       or (trial.has_enough() and trial.landed < wanted_hits) {
     trial.samples += 1
     region = regions[aim.lottery.draw(rng.float())]
-    point = region.placement.map.apply(aim.orbit.advance(region.lineage.menu, () => rng.float()))
+    point = region.placement().map.apply(aim.orbit.advance(region.lineage.menu, () => rng.float()))
     if not is_fair(aim.orbit, region, view) { continue }
 
     if lands(point, view) {
@@ -48,6 +50,8 @@ fn Trial.is_crowded(self) -> Bool { @near_misses + @on_edge > 100 * (@landed - @
 
 // The orbit starts at a fixed point, which is just where people zoom, so it first gets to wander.
 fn warmed_up(shape: Shape, regions: [Region], edit rng: seeded.Rng) -> Aim {
+  proved require every region in regions { not region.is_huge() }
+
   var aim = Aim(shape, regions)
   for _ in 0..first_round_steps / 20 { _ = aim.next(() => rng.float()) }
   aim
@@ -56,7 +60,9 @@ fn warmed_up(shape: Shape, regions: [Region], edit rng: seeded.Rng) -> Aim {
 // Whether the latest sample says anything about the rest. A stalled orbit could stay in the window
 // for a whole trial and then leave for good, unless the region has nowhere else for it to go.
 fn is_fair(orbit: Orbit, region: Region, view: View) -> Bool {
-  not orbit.is_stalled or is_tight(region.circle, view, edge_margin(view))
+  proved require not region.is_huge()
+
+  not orbit.is_stalled or is_tight(region.circle(), view, edge_margin(view))
 }
 
 // A trial only succeeds when this many samples have landed. A closer one may take a little over a
@@ -67,6 +73,8 @@ const most_samples = 112 * wanted_hits
 // A slower and closer trial, which leaves out the samples that are only rounded in from outside.
 // Those draw a false line along the edge, so it also allows no more than one to twenty true ones.
 fn enough_truly_land(shape: Shape, view: View, regions: [Region]) -> Bool {
+  proved require every region in regions { not region.is_huge() }
+
   var rng = seeded.new(0), aim = warmed_up(shape, regions, edit rng)
   var landed = 0, rounded_in = 0
   error = blur(regions)
@@ -79,7 +87,7 @@ fn enough_truly_land(shape: Shape, view: View, regions: [Region]) -> Bool {
     // The steps are applied one at a time, so that the point is rounded as a real sample is.
     var point = start
     for part in reverse inner.parts { point = shape.steps[part].apply(point) }
-    point = region.placement.map.apply(point)
+    point = region.placement().map.apply(point)
     if not (lands(point, view) and is_fair(aim.orbit, region, view)) { continue }
 
     if is_from_outside(view, inner.map, point, middle_of[inner.menu] - start, error) {
