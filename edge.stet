@@ -51,7 +51,7 @@ fn finds_point(
   proved require every region in regions { region.is_placed(shape, view) }
 
   inset = F64(min(view.width, view.height)) / 1000.0
-  on_shape = first_points(shape.steps, shape.menus, shape.menu_after)
+  on_shape = first_points(shape.unit_maps, shape.menus, shape.menu_after)
   var search = Search(shape, view, steps), rng = seeded.new(0)
   var pending = regions.filter(region => may_reach(region.placement(), view, inset))
 
@@ -111,7 +111,7 @@ fn previewed(shape: Shape, view: View, regions: [Region]) -> List<Region> {
 // A copy inside a region, with the parts that lead to it from there, and its map to pixels.
 type Descent { parts: List<Int>, map: Affine, menu: Int }
 
-// A part that barely shrinks could otherwise make each descent take millions of steps.
+// A part that barely shrinks could otherwise make each descent go through millions of parts.
 const deepest_descent = 200
 
 // Goes into smaller and smaller copies, chosen by their weights, until one is off the window's
@@ -125,7 +125,7 @@ fn descend(shape: Shape, view: View, region: Region, error: F64, edit rng: seede
     menu = shape.menus[inner.menu]
     part = menu.parts[menu.lottery.draw(rng.float())]
     inner.parts.push(part)
-    inner.map = inner.map.after(shape.steps[part])
+    inner.map = inner.map.after(shape.unit_maps[part])
     inner.menu = shape.menu_after[part]
   }
 

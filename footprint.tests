@@ -85,15 +85,15 @@ test "a single point has one pixel, or none outside the window" {
   expect footprint_of([Affine {}.moved(outside)], is_huge).pixels().is_empty()
 }
 
-test "a footprint has its copy's point when step after step rounds the same way" {
-  // The shape is the point (1, 0), and it's on a pixel's left edge. Each step moves the offset by
+test "a footprint has its copy's point when map after map rounds the same way" {
+  // The shape is the point (1, 0), and it's on a pixel's left edge. Each map moves the offset by
   // less than half of its last place, so floats lose every move.
-  step = Affine.scaling(1.0 - F64(1).ldexp(-15), toward: Point(1, 0))
+  slow = Affine.scaling(1.0 - F64(1).ldexp(-15), toward: Point(1, 0))
   (column, size) = ((1 << 23) + 1, F64(1).ldexp(-16))
   var placed = Placement(ExactAffine(Affine.scaling(size).moved(Point(F64(column) - size, 0.5))), 0)
-  for _ in 0..10_000 { placed = placed.inner(step) }
+  for _ in 0..10_000 { placed = placed.inner(slow) }
   expect placed.map.apply(Point(1, 0)).x < F64(column) - 2.0 * slack
 
-  area = of_placed(placed, Outline([step]), View(Point(0, 0), 1.0, 1 << 24, 1))
+  area = of_placed(placed, Outline([slow]), View(Point(0, 0), 1.0, 1 << 24, 1))
   expect area.pixels().has((column, 0))
 }

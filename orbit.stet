@@ -39,15 +39,15 @@ const longest_walk = 256
 // which could take any number of moves if a map barely shrinks.
 pub fn Orbit.new(shape: Shape) -> Orbit {
   Orbit {
-    points: first_points(shape.steps, shape.menus, shape.menu_after),
+    points: first_points(shape.unit_maps, shape.menus, shape.menu_after),
     strides: List.filled_by(shape.menus.size, menu => Strides(shape, menu)),
     first_sizes: List.filled(shape.menus.size, 0.0),
   }
 }
 
 // Returns each menu's point whose ancestry always takes the first part that it may.
-pub fn first_points(steps: [Affine], menus: [Menu], menu_after: [Int]) -> List<Point> {
-  first_steps = menus.map(menu => steps[menu.parts[0]])
+pub fn first_points(maps: [Affine], menus: [Menu], menu_after: [Int]) -> List<Point> {
+  first_maps = menus.map(menu => maps[menu.parts[0]])
   var known: List<Point?> = [none; menus.size]
   var is_visited = List.filled(menus.size, false)
   for start in 0..menus.size {
@@ -60,9 +60,9 @@ pub fn first_points(steps: [Affine], menus: [Menu], menu_after: [Int]) -> List<P
     }
 
     var point = known[menu]
-      else loop_point(first_steps, path[path.find(menu) else panic("it's on this path")..])
+      else loop_point(first_maps, path[path.find(menu) else panic("it's on this path")..])
     for earlier in reverse path {
-      point = first_steps[earlier].apply(point)
+      point = first_maps[earlier].apply(point)
       known[earlier] = point
     }
   }
@@ -71,9 +71,9 @@ pub fn first_points(steps: [Affine], menus: [Menu], menu_after: [Int]) -> List<P
 }
 
 // Returns the point whose ancestry goes round a loop of menus forever.
-fn loop_point(first_steps: [Affine], menus: [Int]) -> Point {
+fn loop_point(first_maps: [Affine], menus: [Int]) -> Point {
   var once_round = Affine.scaling(1.0)
-  for menu in menus { once_round = once_round.after(first_steps[menu]) }
+  for menu in menus { once_round = once_round.after(first_maps[menu]) }
   once_round.fixed_point()
 }
 
@@ -117,12 +117,12 @@ fn Orbit.walk_from<E>(edit self, first: Move, random: fn() -> F64 fails E) fails
 // Returns a point for each menu that's amid its parts, whatever their weights. It's an average of
 // points of the shape, so it's on any line that they're all on.
 pub fn middles(shape: Shape) -> List<Point> {
-  var points = first_points(shape.steps, shape.menus, shape.menu_after)
+  var points = first_points(shape.unit_maps, shape.menus, shape.menu_after)
   for _ in 0..32 {
     points = shape.menus.map(menu => {
       var total = Point(0, 0)
       for part in menu.parts {
-        total += shape.steps[part].apply(points[shape.menu_after[part]])
+        total += shape.unit_maps[part].apply(points[shape.menu_after[part]])
       }
 
       total / F64(menu.parts.size)

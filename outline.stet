@@ -25,7 +25,7 @@ pub type Outline {
 // Starts from both of a shape's circles, and draws each side in as far as the parts' copies of the
 // polygon allow. Those copies ignore restrictions, so only `snug` keeps forbidden ones from taking
 // up room.
-pub fn Outline.new(steps: [Affine], snug: Circle = unit_circle) -> Outline {
+pub fn Outline.new(unit_maps: [Affine], snug: Circle = unit_circle) -> Outline {
   var outline = Outline {
     reaches: List.filled_by(sides, i => {
       length = rounded_up(facing(i).length())
@@ -35,7 +35,7 @@ pub fn Outline.new(steps: [Affine], snug: Circle = unit_circle) -> Outline {
 
   for _ in 0..most_rounds {
     reaches = List.filled_by(sides, i => {
-      min(outline.reaches[i], outline.reach_of_copies(steps, facing(i)))
+      min(outline.reaches[i], outline.reach_of_copies(unit_maps, facing(i)))
     })
 
     if reaches == outline.reaches { break }
@@ -45,10 +45,10 @@ pub fn Outline.new(steps: [Affine], snug: Circle = unit_circle) -> Outline {
   outline
 }
 
-fn Outline.reach_of_copies(self, steps: [Affine], direction: Point) -> F64 {
+fn Outline.reach_of_copies(self, unit_maps: [Affine], direction: Point) -> F64 {
   var most = -F64.infinity()
-  for step in steps {
-    most = max(most, direction.dot(Point(step.dx, step.dy)) + @reach(step.pulled_back(direction)))
+  for map in unit_maps {
+    most = max(most, direction.dot(Point(map.dx, map.dy)) + @reach(map.pulled_back(direction)))
   }
 
   most + rounding

@@ -8,23 +8,24 @@ fn exact_reach(map: model.Matrix, direction: Point) -> model.Fraction {
   model.product(model.matrix(Affine { xx: direction.x, xy: direction.y }), map).rows[0][2]
 }
 
-fn steps_of(maps: [Affine]) -> List<Affine> {
+fn unit_maps_of(maps: [Affine]) -> List<Affine> {
   enclosing = bounds.enclosing_circle(maps) else panic("no circle")
-  maps.map(map => placement.step(map, enclosing))
+  maps.map(map => placement.unit_map(map, enclosing))
 }
 
 test "no point of a shape reaches past its outline" (drawing: Drawing, x: i8, y: i8) {
-  steps = steps_of(drawing.map(drawn => drawn.map()))
+  maps = unit_maps_of(drawing.map(drawn => drawn.map()))
   direction = Point(F64(x), F64(y))
 
   // Going into the copy that reaches furthest, each time, leads to the shape's very edge. After 100
-  // steps, the copy's center is within 1e-22 of the shape.
-  outline = Outline(steps)
+  // copies, the copy's center is within 1e-22 of the shape.
+  outline = Outline(maps)
   var map = model.matrix(Affine.scaling(1.0)), facing_now = direction
   for _ in 0..100 {
-    step = steps.max_by(step => outline.reach_of_copies([step], facing_now)) else panic("no parts")
-    map = model.product(map, model.matrix(step))
-    facing_now = step.pulled_back(facing_now)
+    inner =
+      maps.max_by(inner => outline.reach_of_copies([inner], facing_now)) else panic("no parts")
+    map = model.product(map, model.matrix(inner))
+    facing_now = inner.pulled_back(facing_now)
     if facing_now.length() > 0.0 { facing_now = facing_now / facing_now.length() }
   }
 
@@ -52,7 +53,7 @@ test "an outline holds a restricted shape, and keeps within its snug circle" {
     Part { name: "c", map: Affine.scaling(0.875).moved(Point(2, 1)), followed_by },
   ])
 
-  outline = Outline(shape.steps, shape.unit_bounds())
+  outline = Outline(shape.unit_maps, shape.unit_bounds())
   direction = Point(F64(each(-9..=9)), F64(each(-9..=9)))
   reach = outline.reach(direction) * shape.enclosing.radius + direction.dot(shape.enclosing.center)
   for end in [Point(0, 0), Point(1, 0), Point(2, 1), Point(2.875, 1)] {

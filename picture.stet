@@ -97,7 +97,7 @@ pub fn Picture.new(take shape: Shape, take view: View) -> Picture {
     width: view.width,
     height: view.height,
     steps: 0,
-    outline: Outline(shape.steps, shape.unit_bounds()),
+    outline: Outline(shape.unit_maps, shape.unit_bounds()),
     cursor: Cursor(),
     canvas: Canvas(view.width, view.height),
     pieces: [],

@@ -116,15 +116,15 @@ pub fn Shape.pieces(
   // They're in order, and none is repeated or is inside another.
   claim if succeeds { are_in_order(result) }
 
-  var walk = Walk(self, view, max_radius, max_steps), pieces = List<Piece>()
-  while walk.next() is some(piece) {
+  var finder = PieceFinder(self, view, max_radius, max_steps), pieces = List<Piece>()
+  while finder.next() is some(piece) {
     invariant every path: List<Int> {
       if is_wanted(self, view, max_radius, path) {
-        walk.owes(path) or any found in pieces { found.holds(path) }
+        finder.owes(path) or any found in pieces { found.holds(path) }
       }
     }
 
-    invariant every found in pieces { walk.is_past(found) }
+    invariant every found in pieces { finder.is_past(found) }
 
     pieces.push(piece)
   }
@@ -156,12 +156,12 @@ pub fn Shape.each_piece<E>(
   visit: fn(take Piece) fails E,
   max_steps: Size = default_max_steps,
 ) fails SearchProblem | E {
-  var walk = Walk(self, view, max_radius, max_steps)
-  while walk.next() is some(piece) { visit(piece) }
+  var finder = PieceFinder(self, view, max_radius, max_steps)
+  while finder.next() is some(piece) { visit(piece) }
 }
 
 // A search that finds one piece at a time.
-type Walk {
+type PieceFinder {
   search: Search,
   max_radius: F64,
   source: Frozen<Source>,
@@ -173,16 +173,16 @@ type Walk {
   claim pops_in_order(@pending)
 
 // Whether all that's left comes after the piece.
-spec fn Walk.is_past(self, piece: Piece) -> Bool {
+spec fn PieceFinder.is_past(self, piece: Piece) -> Bool {
   every region in @pending { precedes(piece.lineage.path(), region.lineage.path()) }
 }
 
 // Whether a wanted copy is still to come.
-spec fn Walk.owes(self, path: [Int]) -> Bool {
+spec fn PieceFinder.owes(self, path: [Int]) -> Bool {
   is_wanted(@search.shape, @search.view, @max_radius, path) and covers(@pending, path)
 }
 
-fn Walk.new(shape: Shape, view: View, max_radius: F64, max_steps: Size) -> Walk
+fn PieceFinder.new(shape: Shape, view: View, max_radius: F64, max_steps: Size) -> PieceFinder
     fails SearchProblem {
   claim if succeeds {
     identical(result.search.shape, shape)
@@ -202,10 +202,10 @@ fn Walk.new(shape: Shape, view: View, max_radius: F64, max_steps: Size) -> Walk
   var search = Search(shape, view, max_steps)
   var pending = search.roots()
   pending.reverse()
-  Walk { search, max_radius, source, pending }
+  PieceFinder { search, max_radius, source, pending }
 }
 
-fn Walk.next(edit self) -> Piece? fails SearchProblem {
+fn PieceFinder.next(edit self) -> Piece? fails SearchProblem {
   claim if succeeds and result is some(piece) {
     piece.is_true(@search.shape, @search.view) and piece.circle.radius <= @max_radius
   }

@@ -19,9 +19,9 @@ fn Placement.with_error(map: Affine, error: F64) -> Placement {
   Placement { map, error, radius: rounded_up(map.stretch() + error) }
 }
 
-// An exact map from the plane to pixels may drop its bits below 2^lowest_bit after each step, which
+// An exact map from the plane to pixels may drop its bits below 2^lowest_bit after each part, which
 // keeps its numbers from growing with the depth. A shape's coordinates are below 2^1025, so even
-// 2^63 steps move it by less than `trimming_error` pixels.
+// 2^63 parts move it by less than `trimming_error` pixels.
 pub const lowest_bit = -1200
 const trimming_error = 1e-30
 
@@ -31,10 +31,10 @@ pub fn Placement.new(exact: ExactAffine, shift: Int) -> Placement {
   Placement.with_error(map, rounding * magnitude(map) + trimming_error)
 }
 
-// Returns the placement of a smaller copy inside this one, given that copy's `step`. The step takes
-// the unit circle into itself, so it doesn't magnify the error that's already there.
-pub fn Placement.inner(self, step: Affine) -> Placement {
-  Placement.with_error(@map.after(step), rounded_up(@error + rounding * magnitude(@map)))
+// Returns the placement of a smaller copy inside this one. That copy's map takes the unit circle
+// into itself, so it doesn't magnify the error that's already there.
+pub fn Placement.inner(self, unit_map: Affine) -> Placement {
+  Placement.with_error(@map.after(unit_map), rounded_up(@error + rounding * magnitude(@map)))
 }
 
 // Returns a circle that holds the piece's true bounding circle.
@@ -51,10 +51,11 @@ pub fn onto(circle: Circle) -> ExactAffine {
   ExactAffine(Affine.scaling(circle.radius).moved(circle.center))
 }
 
-// Rewrites one of a shape's maps for the coordinates in which its enclosing circle is the unit one.
-pub fn step(map: Affine, enclosing: Circle) -> Affine {
-  offset = bounds.displacement(map, enclosing.center, enclosing.radius)
-    else panic("the center stays inside the enclosing circle")
+// Rewrites one of a shape's maps for the coordinates in which `unit` is the unit circle. That has
+// to be about as large as the enclosing circle, with its center inside it.
+pub fn unit_map(map: Affine, unit: Circle) -> Affine {
+  offset = bounds.displacement(map, unit.center, unit.radius)
+    else panic("a map moves the center by no more than a few radii")
   Affine { ..map, dx: offset.x, dy: offset.y }
 }
 

@@ -1,6 +1,6 @@
 import ./model { Drawing, with_one_number }
 
-test "after any steps, the circle holds the true one and is barely larger" (
+test "after any maps, the circle holds the true one and is barely larger" (
   drawing: Drawing,
   path: [u8; 40],
   far: Bool,
@@ -16,7 +16,7 @@ test "after any steps, the circle holds the true one and is barely larger" (
   for choice in path {
     map = maps[Int(choice) % maps.size]
     truth = model.product(truth, model.matrix(map))
-    placement = placement.inner(step(map, enclosing))
+    placement = placement.inner(unit_map(map, enclosing))
     expect model.holds(placement.circle(), model.product(truth, model.onto(enclosing)))
   }
 
@@ -36,11 +36,11 @@ test "the error covers the rounding of each of a map's numbers" {
   expect_error_covers(placement, model.product(model.matrix(tenth), model.matrix(map)))
 }
 
-test "a step adds enough error even when its products cancel" {
+test "an inner map adds enough error even when its products cancel" {
   map = Affine { xx: 1e6 / 3.0, xy: 1e6 / 7.0 }
-  step = Affine { xx: 0.3, yx: -0.7, dx: 0.03, dy: -0.07 }
-  placement = Placement.with_error(map, 0.0).inner(step)
-  expect_error_covers(placement, model.product(model.matrix(map), model.matrix(step)))
+  inner = Affine { xx: 0.3, yx: -0.7, dx: 0.03, dy: -0.07 }
+  placement = Placement.with_error(map, 0.0).inner(inner)
+  expect_error_covers(placement, model.product(model.matrix(map), model.matrix(inner)))
 }
 
 test "the error covers what trimming drops" {
@@ -52,8 +52,8 @@ test "the error covers what trimming drops" {
   expect_error_covers(Placement(trimmed.after(onto(enclosing)), 0), truth)
 }
 
-test "the circle holds the true one when step after step rounds the same way" {
-  // Each step moves the offset by less than half of its last place, so floats lose every move.
+test "the circle holds the true one when map after map rounds the same way" {
+  // Each map moves the offset by less than half of its last place, so floats lose every move.
   map = Affine { xx: 255.0 / 256.0, yy: 255.0 / 256.0, dx: 1.0 / 256.0 }
   to_pixels = Affine.scaling(F64(1).ldexp(-22)).moved(Point(F64(1).ldexp(24), 0))
 
@@ -67,8 +67,8 @@ test "the circle holds the true one when step after step rounds the same way" {
   expect model.holds(placement.circle(), truth)
 }
 
-test "trimming stays within its allowance, for the largest shape and the most steps" {
-  // A step drops up to 2^lowest_bit from each of six numbers, which is less than 2^3 times that.
+test "trimming stays within its allowance, for the largest shape and the longest ancestry" {
+  // Each part drops up to 2^lowest_bit from each of six numbers, which is less than 2^3 times that.
   expect F64(1).ldexp(lowest_bit + 3 + 1025 + 63) < trimming_error
 }
 

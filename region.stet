@@ -47,7 +47,7 @@ inline fn Region.inner(self, shape: Shape, view: View, choice: Int) -> Region? {
   seen = match @seen {
     :huge(outer) => try sight_part(shape, view, outer, part)
     :placed(outer) => {
-      placed = outer.inner(shape.steps[part])
+      placed = outer.inner(shape.unit_maps[part])
       if not touches(placed.circle(), corner(view)) { return none }
       Sighting.placed(placed)
     }

@@ -129,7 +129,7 @@ pub type Shape {
   internal readonly enclosing: Circle,
   positions: Map<Text, Int>,
   // Each part's map, for the coordinates in which `enclosing` is the unit circle.
-  internal readonly steps: List<Affine>,
+  internal readonly unit_maps: List<Affine>,
   internal readonly menus: List<Menu>,
   // For each part, the position of the menu of those that may follow it.
   internal readonly menu_after: List<Int>,
@@ -139,7 +139,7 @@ pub type Shape {
   claim @bounds.center.is_finite() and @bounds.radius.is_finite()
   claim @enclosing.center.is_finite() and @enclosing.radius.is_finite()
   claim @bounds.radius <= @enclosing.radius
-  claim @steps.size == @parts.size
+  claim @unit_maps.size == @parts.size
   claim is_index_of(@parts, @positions)
   claim are_menus_of(@parts, @menus, @menu_after)
 
@@ -207,8 +207,8 @@ pub fn Shape.new(take parts: List<Part>) -> Shape fails ShapeProblem {
   maps = parts.map(part => part.map)
   enclosing = bounds.enclosing_circle(maps) else fail :too_large
   circle = snug.circle(maps, menus, menu_after, enclosing)
-  steps = parts.map(part => placement.step(part.map, enclosing))
-  Shape { parts, bounds: circle, enclosing, positions, steps, menus, menu_after }
+  unit_maps = parts.map(part => placement.unit_map(part.map, enclosing))
+  Shape { parts, bounds: circle, enclosing, positions, unit_maps, menus, menu_after }
 }
 
 // Returns `bounds`, for the coordinates in which `enclosing` is the unit circle.

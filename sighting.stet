@@ -8,11 +8,11 @@ pub spec fn sighting(shape: Shape, view: View, path: [Int]) -> Sighting? {
   opaque
 
   part = path.last() else return sight_whole(shape, view)
-  if not (0 <= part < shape.parts.size and part < shape.steps.size) { return none }
+  if not (0 <= part < shape.parts.size and part < shape.unit_maps.size) { return none }
   match try sighting(shape, view, path[..path.size - 1]) {
     :huge(outer) => sight_part(shape, view, outer, part)
     :placed(outer) => {
-      inner = outer.inner(shape.steps[part])
+      inner = outer.inner(shape.unit_maps[part])
       if touches(inner.circle(), Point(F64(view.width), F64(view.height))) {
         Sighting.placed(inner)
       } else {

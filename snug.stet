@@ -33,7 +33,7 @@ pub fn circle(maps: [Affine], menus: [Menu], menu_after: [Int], enclosing: Circl
     or (result.center.is_finite() and underflow <= result.radius < enclosing.radius)
 
   unit = centered_on_shape(maps, menus, menu_after, enclosing)
-  var growth = grown(steps_in(unit, maps), menus, menu_after) else return enclosing
+  var growth = grown(maps_in(unit, maps), menus, menu_after) else return enclosing
   corners = growth.hulls[whole_menu].corners()
   center = unit.center + middle(corners) * unit.radius
   if not center.is_finite() { return enclosing }
@@ -47,20 +47,20 @@ pub fn circle(maps: [Affine], menus: [Menu], menu_after: [Int], enclosing: Circl
 }
 
 // Returns the finished hulls, or none if that's too much work.
-fn grown(steps: [Affine], menus: [Menu], menu_after: [Int]) -> Growth? {
-  claim if is_promised(steps, menus) { result is not none }
+fn grown(maps: [Affine], menus: [Menu], menu_after: [Int]) -> Growth? {
+  claim if is_promised(maps, menus) { result is not none }
 
-  var order = List.filled_by(steps.size, part => part)
-  var growth = Growth(copy steps, menus, menu_after, order)
+  var order = List.filled_by(maps.size, part => part)
+  var growth = Growth(copy maps, menus, menu_after, order)
   if growth.finish(most_work) { return growth }
-  if not is_promised(steps, menus) { return none }
+  if not is_promised(maps, menus) { return none }
 
   // If each part is beside the last, each copy pokes just past the last, and a hull gets far more
   // corners than it needs. Shuffling is kept for a second try, since it would shift every circle a
   // little, and with it the pixels of a picture that only a piece's circle touches.
   var rng = random.new(0)
   rng.shuffle(edit order)
-  growth = Growth(copy steps, menus, menu_after, order)
+  growth = Growth(copy maps, menus, menu_after, order)
   if growth.finish(none) { growth } else { none }
 }
 
@@ -74,7 +74,7 @@ fn centered_on_shape(
 ) -> Circle {
   var unit = enclosing
   for _ in 0..3 {
-    point = first_points(steps_in(unit, maps), menus, menu_after)[whole_menu]
+    point = first_points(maps_in(unit, maps), menus, menu_after)[whole_menu]
     center = unit.center + point * unit.radius
     if center.is_finite() { unit.center = center }
   }
@@ -82,8 +82,8 @@ fn centered_on_shape(
   unit
 }
 
-fn steps_in(unit: Circle, maps: [Affine]) -> List<Affine> {
-  maps.map(map => placement.step(map, unit))
+fn maps_in(unit: Circle, maps: [Affine]) -> List<Affine> {
+  maps.map(map => placement.unit_map(map, unit))
 }
 
 // Returns the center of close to the smallest circle around some points. Only a few of them decide
@@ -111,7 +111,7 @@ type Corner { menu: Int, point: Point, gain: F64 }
 fn has_more_gain(a: Corner, b: Corner) -> Bool { a.gain > b.gain }
 
 type Growth {
-  steps: List<Affine>,
+  maps: List<Affine>,
   // For each part, the least share of its length that any line loses.
   shrinkages: List<F64>,
   // For each part, the menus that have it.
@@ -126,16 +126,16 @@ type Growth {
 }
 
 // `order` has each part's position, in the order that their copies are to be tested.
-fn Growth.new(take steps: List<Affine>, menus: [Menu], menu_after: [Int], order: [Int]) -> Growth {
-  points = first_points(steps, menus, menu_after)
+fn Growth.new(take maps: List<Affine>, menus: [Menu], menu_after: [Int], order: [Int]) -> Growth {
+  points = first_points(maps, menus, menu_after)
   var growth = Growth {
-    shrinkages: steps.map(step => 1.0 - step.stretch()),
-    holders: List.filled(steps.size, List<Int>()),
+    shrinkages: maps.map(map => 1.0 - map.stretch()),
+    holders: List.filled(maps.size, List<Int>()),
     leaders: List.filled(menus.size, List<Int>()),
     hulls: points.map(point => Hull(point)),
     pending: Heap(),
     extent: farthest(points, Point(0, 0)).length(),
-    steps,
+    maps,
   }
 
   for part in order { growth.leaders[menu_after[part]].push(part) }
@@ -145,7 +145,7 @@ fn Growth.new(take steps: List<Affine>, menus: [Menu], menu_after: [Int], order:
     // A part that barely shrinks could take any number of moves to get near its fixed point.
     for part in copy growth.leaders[at] {
       if growth.holders[part].last() == at {
-        _ = growth.offer(at, part, growth.steps[part].fixed_point())
+        _ = growth.offer(at, part, growth.maps[part].fixed_point())
       }
     }
   }
@@ -164,7 +164,7 @@ fn Growth.allowance(self, part: Int) -> F64 { max(@spare() * @shrinkages[part], 
 
 // Returns a bound on how far the shape is from the whole menu's hull, once that's finished.
 fn Growth.margin(edit self, menus: [Menu], menu_after: [Int]) -> F64 {
-  gaps = List.filled_by(@steps.size, part => @allowance(part) + @error())
+  gaps = List.filled_by(@maps.size, part => @allowance(part) + @error())
   var widest = 0.0
   for part, gap in gaps { widest = max(widest, rounded_up(gap / @shrinkages[part])) }
 
@@ -175,7 +175,7 @@ fn Growth.margin(edit self, menus: [Menu], menu_after: [Int]) -> F64 {
     narrower = List.filled_by(menus.size, at => {
       var margin = 0.0
       for part in menus[at].parts {
-        margin = max(margin, gaps[part] + @steps[part].stretch() * margins[menu_after[part]])
+        margin = max(margin, gaps[part] + @maps[part].stretch() * margins[menu_after[part]])
       }
 
       min(margins[at], rounded_up(margin))
@@ -224,7 +224,7 @@ fn Growth.offer_copies(edit self, corner: Corner) -> Bool {
   var has_grown = false
   for i in 0..@leaders[corner.menu].size {
     part = @leaders[corner.menu][i]
-    point = @steps[part].apply(corner.point)
+    point = @maps[part].apply(corner.point)
     for j in 0..@holders[part].size {
       if @offer(@holders[part][j], part, point) { has_grown = true }
     }

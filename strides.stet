@@ -46,7 +46,7 @@ pub fn Strides.new(shape: Shape, menu: Int) -> Strides {
 fn Stride.add_longer(self, shape: Shape, edit strides: Deque<Stride>) {
   menu = shape.menus[@menu]
   for choice, part in menu.parts {
-    map = @map.after(shape.steps[part])
+    map = @map.after(shape.unit_maps[part])
     strides.push_back(Stride {
       map,
       stretch: map.stretch(),

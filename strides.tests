@@ -34,7 +34,8 @@ fn means(shape: Shape) -> List<Point> {
     points = shape.menus.map(menu => {
       var mean = Point(0, 0)
       for i, part in menu.parts {
-        mean += shape.steps[part].apply(points[shape.menu_after[part]]) * menu.log_chances[i].exp()
+        mean += shape.unit_maps[part].apply(points[shape.menu_after[part]])
+          * menu.log_chances[i].exp()
       }
 
       mean

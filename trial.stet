@@ -84,9 +84,9 @@ fn enough_truly_land(shape: Shape, view: View, regions: [Region]) -> Bool {
     inner = descend(shape, view, region, error, edit rng)
     start = aim.orbit.advance(inner.menu, () => rng.float())
 
-    // The steps are applied one at a time, so that the point is rounded as a real sample is.
+    // The maps are applied one at a time, so that the point is rounded as a real sample is.
     var point = start
-    for part in reverse inner.parts { point = shape.steps[part].apply(point) }
+    for part in reverse inner.parts { point = shape.unit_maps[part].apply(point) }
     point = region.placement().map.apply(point)
     if not (lands(point, view) and is_fair(aim.orbit, region, view)) { continue }
 

@@ -27,8 +27,8 @@ fn window(center: Point, span: F64, zooms: [F64] = [], rows: Side = height) -> W
   Window { view, to_pixels: model.product(model.matrix(to_middle), to_pixels) }
 }
 
-// Walks the shape in exact arithmetic. Each copy whose circle touches the window has to be one of
-// the pieces, or be too large and be split into some. The walk has to meet every piece, in order.
+// Splits the shape in exact arithmetic. Each copy whose circle touches the window has to be one of
+// the pieces, or be too large and be split into some. The model has to meet every piece, in order.
 // Down to `blind_depth` it also enters the copies that miss, in case something in them doesn't.
 fn expect_as_model(shape: Shape, seen: Window, max_radius: F64, blind_depth: Int = 0) {
   pieces = shape.pieces(seen.view, max_radius)
