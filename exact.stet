@@ -170,3 +170,9 @@ pub fn ExactAffine.to_floats(self, shift: Int) -> Affine {
     dy: @offset.y.to_float(shift),
   }
 }
+
+// Returns how far the map moves a point, in multiples of `unit`, or none if that isn't finite. It's
+// only rounded once, since the subtraction cancels most digits of a shape far from the origin.
+pub fn displacement(map: Affine, point: Point, unit: F64) -> Point? {
+  ExactAffine(map).apply(ExactPoint(point)).minus(ExactPoint(point)).ratio(Exact(unit))
+}

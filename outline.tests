@@ -1,4 +1,4 @@
-import ./bounds
+import ./enclosing { enclosing_circle }
 import ./model { Drawing }
 import ./placement
 import ./shape { Part, Shape }
@@ -9,7 +9,7 @@ fn exact_reach(map: model.Matrix, direction: Point) -> model.Fraction {
 }
 
 fn unit_maps_of(maps: [Affine]) -> List<Affine> {
-  enclosing = bounds.enclosing_circle(maps) else panic("no circle")
+  enclosing = enclosing_circle(maps) else panic("no circle")
   maps.map(map => placement.unit_map(map, enclosing))
 }
 

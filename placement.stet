@@ -1,7 +1,6 @@
 // Where a piece is in the window, in floats, with a bound on what rounding has cost.
 
-import ./bounds
-import ./exact { ExactAffine }
+import ./exact { ExactAffine, displacement }
 import ./geometry { Affine, Circle, Point, rounded_up, rounding }
 
 // `map` takes the unit circle, which stands for the shape's enclosing circle, to the piece.
@@ -54,9 +53,15 @@ pub fn onto(circle: Circle) -> ExactAffine {
 // Rewrites one of a shape's maps for the coordinates in which `unit` is the unit circle. That has
 // to be about as large as the enclosing circle, with its center inside it.
 pub fn unit_map(map: Affine, unit: Circle) -> Affine {
-  offset = bounds.displacement(map, unit.center, unit.radius)
+  offset = displacement(map, unit.center, unit.radius)
     else panic("a map moves the center by no more than a few radii")
   Affine { ..map, dx: offset.x, dy: offset.y }
+}
+
+// Rewrites a point for those coordinates. It has to be near `unit`.
+pub fn unit_point(point: Point, unit: Circle) -> Point {
+  displacement(Affine { dx: point.x, dy: point.y }, unit.center, unit.radius)
+    else panic("the point is within a few radii")
 }
 
 // Whether the circle shares a point with the rectangle from (0, 0) to `corner`, edges included.

@@ -1,3 +1,4 @@
+import ./enclosing { enclosing_circle }
 import ./model { Drawing, with_one_number }
 
 test "after any maps, the circle holds the true one and is barely larger" (
@@ -6,7 +7,7 @@ test "after any maps, the circle holds the true one and is barely larger" (
   far: Bool,
 ) {
   maps = drawing.map(drawn => drawn.map().moved(if far { Point(1e12, -1e12) } else { Point(0, 0) }))
-  enclosing = bounds.enclosing_circle(maps) else panic("no circle")
+  enclosing = enclosing_circle(maps) else panic("no circle")
   to_pixels =
     Affine.scaling(1e6 / enclosing.radius).after(Affine.scaling(1.0).moved(-enclosing.center))
 

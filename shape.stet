@@ -2,7 +2,7 @@
 
 part framing, pieces
 
-import ./bounds
+import ./enclosing { enclosing_circle }
 import ./exact { Exact, ExactAffine, ExactPoint }
 import ./geometry { Affine, Circle, Point, square }
 import ./lineage { Lineage, depth_of, path_of }
@@ -205,7 +205,7 @@ pub fn Shape.new(take parts: List<Part>) -> Shape fails ShapeProblem {
   positions = index_by_name(parts)
   (menus, menu_after) = build_menus(parts, positions)
   maps = parts.map(part => part.map)
-  enclosing = bounds.enclosing_circle(maps) else fail :too_large
+  enclosing = enclosing_circle(maps) else fail :too_large
   circle = snug.circle(maps, menus, menu_after, enclosing)
   unit_maps = parts.map(part => placement.unit_map(part.map, enclosing))
   Shape { parts, bounds: circle, enclosing, positions, unit_maps, menus, menu_after }
@@ -213,11 +213,7 @@ pub fn Shape.new(take parts: List<Part>) -> Shape fails ShapeProblem {
 
 // Returns `bounds`, for the coordinates in which `enclosing` is the unit circle.
 internal fn Shape.unit_bounds(self) -> Circle {
-  center = bounds.displacement(
-    Affine {}.moved(@bounds.center),
-    @enclosing.center,
-    @enclosing.radius,
-  ) else panic("the two circles overlap")
+  center = placement.unit_point(@bounds.center, @enclosing)
   Circle { center, radius: @bounds.radius / @enclosing.radius }
 }
 

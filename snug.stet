@@ -7,7 +7,7 @@
 // shape, no circle around it is smaller than the one around them.
 
 import random
-import ./bounds
+import ./enclosing { circle_around }
 import ./geometry { Affine, Circle, Point, rounded_up, rounding, underflow }
 import ./hull { Hull }
 import ./orbit { first_points }
@@ -39,8 +39,7 @@ pub fn circle(maps: [Affine], menus: [Menu], menu_after: [Int], enclosing: Circl
   if not center.is_finite() { return enclosing }
 
   // The center has been rounded, which matters for a small shape that's far from the origin.
-  rounded = bounds.displacement(constant(center), unit.center, unit.radius)
-    else panic("the center is near the unit circle")
+  rounded = placement.unit_point(center, unit)
   reach = (farthest(corners, rounded) - rounded).length() + growth.margin(menus, menu_after)
   radius = rounded_up(reach * unit.radius)
   if underflow <= radius < enclosing.radius { Circle { center, radius } } else { enclosing }
@@ -89,16 +88,14 @@ fn maps_in(unit: Circle, maps: [Affine]) -> List<Affine> {
 // Returns the center of close to the smallest circle around some points. Only a few of them decide
 // it, so the one that's furthest out is added to those until they're all inside.
 fn middle(points: [Point]) -> Point {
-  var deciding: List<Affine> = [constant(points[0])]
+  var deciding: List<Point> = [points[0]]
   loop {
-    around = bounds.enclosing_circle(deciding) else panic("the points are near the unit circle")
+    around = circle_around(deciding) else panic("the points are near the unit circle")
     point = farthest(points, around.center)
     if (point - around.center).length() <= around.radius * 1.0001 { return around.center }
-    deciding.push(constant(point))
+    deciding.push(point)
   }
 }
-
-fn constant(point: Point) -> Affine { Affine { dx: point.x, dy: point.y } }
 
 fn farthest(points: [Point], from: Point) -> Point {
   points.max_by(point => (point - from).length()) else panic("there's always a point")

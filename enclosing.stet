@@ -1,11 +1,11 @@
-// Finds a circle that encloses a shape.
+// Finds a shape's enclosing circle, which each of its maps takes into itself.
 //
 // If each map takes a circle into itself, then so does any sequence of them, and so the circle
 // holds the shape. A map f that stretches by at most s does that if |f(c) - c| + s * r <= r, where
 // c is the center and r the radius. Any center will do, so a rough search proposes one, and only
 // the radius has to be worked out with care.
 
-import ./exact { Exact, ExactAffine, ExactPoint }
+import ./exact { displacement }
 import ./geometry { Affine, Circle, Point, rounded_up, underflow }
 
 // The search for a center passes through numbers up to about 2^50 times the final radius, so it
@@ -30,10 +30,11 @@ pub fn enclosing_circle(maps: [Affine]) -> Circle? {
   if radius.is_finite() { Circle { center, radius } } else { none }
 }
 
-// Returns how far the map moves a point, in multiples of `unit`, or none if that isn't finite. It's
-// only rounded once, since the subtraction cancels most digits of a shape far from the origin.
-pub fn displacement(map: Affine, point: Point, unit: F64) -> Point? {
-  ExactAffine(map).apply(ExactPoint(point)).minus(ExactPoint(point)).ratio(Exact(unit))
+// Returns close to the smallest circle around some points, or none if floats can't hold one. A map
+// that takes the whole plane to one point takes a circle into itself just when the circle has that
+// point, so this is the enclosing circle of such maps.
+pub fn circle_around(points: [Point]) -> Circle? {
+  enclosing_circle(points.map(point => Affine { dx: point.x, dy: point.y }))
 }
 
 // Returns a center that needs close to the smallest radius. The radius that's needed is a convex
