@@ -1,9 +1,9 @@
-import ./model { Drawn }
+import ./model { Drawn, unit_circle }
 
 const side = 16
 
 // Maps that don't shrink leave the outline around the whole unit circle.
-const disc = Outline([Affine.scaling(1.0)])
+const disc = Outline([Affine.scaling(1.0)], unit_circle)
 
 fn window() -> View { View(Point(0, 0), 1.0, side, side) }
 
@@ -46,7 +46,7 @@ test "a footprint has the pixel of any point in its copy" (
 
 test "a footprint keeps to the side of the center that the shape is on" {
   // The shape is the line from (0.25, 0.5) to (0.75, 0.5).
-  outline = Outline([0.25, 0.75].map(x => Affine.scaling(0.5, toward: Point(x, 0.5))))
+  outline = Outline([0.25, 0.75].map(x => Affine.scaling(0.5, toward: Point(x, 0.5))), unit_circle)
   map = ExactAffine(Affine { xx: 8.0, yy: -8.0, dx: 5.5, dy: 7.5 })
   line = [(7, 3), (8, 3), (9, 3), (10, 3), (11, 3)]
   expect of_huge(map, outline, window()).pixels() == line
@@ -94,6 +94,6 @@ test "a footprint has its copy's point when map after map rounds the same way" {
   for _ in 0..10_000 { placed = placed.inner(slow) }
   expect placed.map.apply(Point(1, 0)).x < F64(column) - 2.0 * slack
 
-  area = of_placed(placed, Outline([slow]), View(Point(0, 0), 1.0, 1 << 24, 1))
+  area = of_placed(placed, Outline([slow], unit_circle), View(Point(0, 0), 1.0, 1 << 24, 1))
   expect area.pixels().has((column, 0))
 }

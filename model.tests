@@ -50,6 +50,8 @@ pub fn product(outer: Matrix, inner: Matrix) -> Matrix {
   Matrix { rows }
 }
 
+pub const unit_circle = Circle { center: Point(0, 0), radius: 1.0 }
+
 // Returns the map that takes the unit circle to `circle`.
 pub fn onto(circle: Circle) -> Matrix {
   matrix(Affine { xx: circle.radius, yy: circle.radius, dx: circle.center.x, dy: circle.center.y })

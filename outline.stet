@@ -14,8 +14,6 @@ const sides = 4 * per_edge
 // allows, for parts that scale by up to about 0.9.
 const most_rounds = 300
 
-const unit_circle = Circle { center: Point(0, 0), radius: 1.0 }
-
 // It's in the coordinates where the shape's enclosing circle is the unit circle.
 pub type Outline {
   // For each side, a bound on the dot product of its direction with any point of the shape.
@@ -23,13 +21,13 @@ pub type Outline {
 }
 
 // Starts from both of a shape's circles, and draws each side in as far as the parts' copies of the
-// polygon allow. Those copies ignore restrictions, so only `snug` keeps forbidden ones from taking
-// up room.
-pub fn Outline.new(unit_maps: [Affine], snug: Circle = unit_circle) -> Outline {
+// polygon allow. Those copies ignore restrictions, so only `bounds` keeps forbidden ones from
+// taking up room.
+pub fn Outline.new(unit_maps: [Affine], bounds: Circle) -> Outline {
   var outline = Outline {
     reaches: List.filled_by(sides, i => {
       length = rounded_up(facing(i).length())
-      min(length, facing(i).dot(snug.center) + length * snug.radius + rounding)
+      min(length, facing(i).dot(bounds.center) + length * bounds.radius + rounding)
     }),
   }
 

@@ -1,5 +1,5 @@
 import ./enclosing { enclosing_circle }
-import ./model { Drawing }
+import ./model { Drawing, unit_circle }
 import ./placement
 import ./shape { Part, Shape }
 
@@ -19,7 +19,7 @@ test "no point of a shape reaches past its outline" (drawing: Drawing, x: i8, y:
 
   // Going into the copy that reaches furthest, each time, leads to the shape's very edge. After 100
   // copies, the copy's center is within 1e-22 of the shape.
-  outline = Outline(maps)
+  outline = Outline(maps, unit_circle)
   var map = model.matrix(Affine.scaling(1.0)), facing_now = direction
   for _ in 0..100 {
     inner =
@@ -35,7 +35,7 @@ test "no point of a shape reaches past its outline" (drawing: Drawing, x: i8, y:
 test "a square's outline is the square, give or take rounding" {
   scale = each(0.5, 0.75, 0.875)
   corners = [Point(-0.5, -0.5), Point(0.5, -0.5), Point(-0.5, 0.5), Point(0.5, 0.5)]
-  outline = Outline(corners.map(corner => Affine.scaling(scale, toward: corner)))
+  outline = Outline(corners.map(corner => Affine.scaling(scale, toward: corner)), unit_circle)
   for x in -20..=20 {
     for y in -20..=20 {
       truth = F64(x.abs() + y.abs()) / 2.0

@@ -2,6 +2,7 @@
 
 part framing, pieces
 
+import ./bounds { snug_circle }
 import ./enclosing { enclosing_circle }
 import ./exact { Exact, ExactAffine, ExactPoint }
 import ./geometry { Affine, Circle, Point, square }
@@ -11,7 +12,6 @@ import ./placement
 import ./search {
   Region, Search, SearchProblem, covers, default_max_steps, pops_in_order, precedes, shown_circle,
 }
-import ./snug
 import ./view { Side, View }
 
 // One of the smaller copies.
@@ -206,9 +206,9 @@ pub fn Shape.new(take parts: List<Part>) -> Shape fails ShapeProblem {
   (menus, menu_after) = build_menus(parts, positions)
   maps = parts.map(part => part.map)
   enclosing = enclosing_circle(maps) else fail :too_large
-  circle = snug.circle(maps, menus, menu_after, enclosing)
+  bounds = snug_circle(maps, menus, menu_after, enclosing)
   unit_maps = parts.map(part => placement.unit_map(part.map, enclosing))
-  Shape { parts, bounds: circle, enclosing, positions, unit_maps, menus, menu_after }
+  Shape { parts, bounds, enclosing, positions, unit_maps, menus, menu_after }
 }
 
 // Returns `bounds`, for the coordinates in which `enclosing` is the unit circle.

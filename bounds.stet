@@ -1,4 +1,4 @@
-// Finds a circle that fits a shape snugly.
+// Finds `shape.bounds`, which is a circle that fits a shape snugly.
 //
 // Each menu gets a hull around points of its own parts. A corner's copies are points of the shape
 // too, so they're added until none is further from its hull than `spare` times the share by which
@@ -28,7 +28,7 @@ fn is_promised(maps: [Affine], menus: [Menu]) -> Bool {
 }
 
 // Returns a circle that holds the shape. It's `enclosing` if no smaller one is found.
-pub fn circle(maps: [Affine], menus: [Menu], menu_after: [Int], enclosing: Circle) -> Circle {
+pub fn snug_circle(maps: [Affine], menus: [Menu], menu_after: [Int], enclosing: Circle) -> Circle {
   claim identical(result, enclosing)
     or (result.center.is_finite() and underflow <= result.radius < enclosing.radius)
 
