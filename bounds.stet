@@ -8,11 +8,11 @@
 
 import random
 import ./enclosing { circle_around }
-import ./geometry { Affine, Circle, Point, rounded_up, rounding, underflow }
+import ./geometry { Circle, Point, rounded_up, rounding, underflow }
 import ./hull { Hull }
-import ./orbit { first_points }
 import ./placement
-import ./shape { Menu, whole_menu }
+import ./recipe { Recipe }
+import ./shape { whole_menu }
 
 // A unit of work is one halving in a search among a hull's corners, and this many take about a
 // second. It's work that's counted, and not time, so that the same parts give the same circle.
@@ -20,69 +20,64 @@ const most_work = 200_000_000
 
 // Whether the shape fits a row of README.md's table, and so is promised a snug circle. Each row has
 // room for the rounding in `stretch`.
-fn is_promised(maps: [Affine], menus: [Menu]) -> Bool {
-  links = menus.sum(menu => menu.parts.size)
+fn is_promised(recipe: Recipe) -> Bool {
+  links = recipe.menus.sum(menu => menu.parts.size)
   [(0.99, 100), (0.9, 5000), (0.5, 50_000)].any(((most_stretch, most_links)) => {
-    links <= most_links and maps.all(map => map.stretch() <= most_stretch + 1e-12)
+    links <= most_links and recipe.maps.all(map => map.stretch() <= most_stretch + 1e-12)
   })
 }
 
 // Returns a circle that holds the shape. It's `enclosing` if no smaller one is found.
-pub fn snug_circle(maps: [Affine], menus: [Menu], menu_after: [Int], enclosing: Circle) -> Circle {
+pub fn snug_circle(recipe: Recipe, enclosing: Circle) -> Circle {
   claim identical(result, enclosing)
     or (result.center.is_finite() and underflow <= result.radius < enclosing.radius)
 
-  unit = centered_on_shape(maps, menus, menu_after, enclosing)
-  var growth = grown(maps_in(unit, maps), menus, menu_after) else return enclosing
+  unit = centered_on_shape(recipe, enclosing)
+  in_unit = recipe.in_unit(unit)
+  var growth = grown(in_unit) else return enclosing
   corners = growth.hulls[whole_menu].corners()
   center = unit.center + middle(corners) * unit.radius
   if not center.is_finite() { return enclosing }
 
   // The center has been rounded, which matters for a small shape that's far from the origin.
   rounded = placement.unit_point(center, unit)
-  reach = (farthest(corners, rounded) - rounded).length() + growth.margin(menus, menu_after)
+  reach = (farthest(corners, rounded) - rounded).length() + growth.margin()
   radius = rounded_up(reach * unit.radius)
   if underflow <= radius < enclosing.radius { Circle { center, radius } } else { enclosing }
 }
 
 // Returns the finished hulls, or none if that's too much work.
-fn grown(maps: [Affine], menus: [Menu], menu_after: [Int]) -> Growth? {
-  claim if is_promised(maps, menus) { result is not none }
+fn grown(recipe: Recipe) -> Growth? {
+  claim if is_promised(recipe) { result is not none }
+  claim if result is some(growth) { growth.is_finished }
 
-  var order = List.filled_by(maps.size, part => part)
-  var growth = Growth(copy maps, menus, menu_after, order)
-  if growth.finish(most_work) { return growth }
-  if not is_promised(maps, menus) { return none }
+  var order = List.filled_by(recipe.maps.size, part => part)
+  var growth = Growth(recipe, order)
+  growth.grow(limit: most_work)
+  if growth.is_finished { return growth }
+  if not is_promised(recipe) { return none }
 
   // If each part is beside the last, each copy pokes just past the last, and a hull gets far more
   // corners than it needs. Shuffling is kept for a second try, since it would shift every circle a
   // little, and with it the pixels of a picture that only a piece's circle touches.
   var rng = random.new(0)
   rng.shuffle(edit order)
-  growth = Growth(copy maps, menus, menu_after, order)
-  if growth.finish(none) { growth } else { none }
+  growth = Growth(recipe, order)
+  growth.grow(limit: none)
+  growth
 }
 
 // A shape can be 1e14 times smaller than its enclosing circle, and then floats can only measure it
 // from one of its own points. Finding that point rounds too, though far less with each round.
-fn centered_on_shape(
-  maps: [Affine],
-  menus: [Menu],
-  menu_after: [Int],
-  enclosing: Circle,
-) -> Circle {
+fn centered_on_shape(recipe: Recipe, enclosing: Circle) -> Circle {
   var unit = enclosing
   for _ in 0..3 {
-    point = first_points(maps_in(unit, maps), menus, menu_after)[whole_menu]
+    point = recipe.in_unit(unit).first_points()[whole_menu]
     center = unit.center + point * unit.radius
     if center.is_finite() { unit.center = center }
   }
 
   unit
-}
-
-fn maps_in(unit: Circle, maps: [Affine]) -> List<Affine> {
-  maps.map(map => placement.unit_map(map, unit))
 }
 
 // Returns the center of close to the smallest circle around some points. Only a few of them decide
@@ -108,7 +103,7 @@ type Corner { menu: Int, point: Point, gain: F64 }
 fn has_more_gain(a: Corner, b: Corner) -> Bool { a.gain > b.gain }
 
 type Growth {
-  maps: List<Affine>,
+  recipe: read Recipe,
   // For each part, the least share of its length that any line loses.
   shrinkages: List<F64>,
   // For each part, the menus that have it.
@@ -120,29 +115,30 @@ type Growth {
   // How far the furthest corner is from the origin.
   extent: F64,
   work: Int = 0,
+  is_finished: Bool = false,
 }
 
 // `order` has each part's position, in the order that their copies are to be tested.
-fn Growth.new(take maps: List<Affine>, menus: [Menu], menu_after: [Int], order: [Int]) -> Growth {
-  points = first_points(maps, menus, menu_after)
+fn Growth.new(recipe: Recipe, order: [Int]) -> Growth {
+  points = recipe.first_points()
   var growth = Growth {
-    shrinkages: maps.map(map => 1.0 - map.stretch()),
-    holders: List.filled(maps.size, List<Int>()),
-    leaders: List.filled(menus.size, List<Int>()),
+    recipe,
+    shrinkages: recipe.maps.map(map => 1.0 - map.stretch()),
+    holders: List.filled(recipe.maps.size, List<Int>()),
+    leaders: List.filled(recipe.menus.size, List<Int>()),
     hulls: points.map(point => Hull(point)),
     pending: Heap(),
     extent: farthest(points, Point(0, 0)).length(),
-    maps,
   }
 
-  for part in order { growth.leaders[menu_after[part]].push(part) }
-  for at, menu in menus {
+  for part in order { growth.leaders[recipe.menu_after[part]].push(part) }
+  for at, menu in recipe.menus {
     for part in menu.parts { growth.holders[part].push(at) }
 
     // A part that barely shrinks could take any number of moves to get near its fixed point.
     for part in copy growth.leaders[at] {
       if growth.holders[part].last() == at {
-        _ = growth.offer(at, part, growth.maps[part].fixed_point())
+        _ = growth.offer(at, part, recipe.maps[part].fixed_point())
       }
     }
   }
@@ -160,19 +156,20 @@ fn Growth.error(self) -> F64 { rounding * @extent + underflow }
 fn Growth.allowance(self, part: Int) -> F64 { max(@spare() * @shrinkages[part], @error()) }
 
 // Returns a bound on how far the shape is from the whole menu's hull, once that's finished.
-fn Growth.margin(edit self, menus: [Menu], menu_after: [Int]) -> F64 {
-  gaps = List.filled_by(@maps.size, part => @allowance(part) + @error())
+fn Growth.margin(edit self) -> F64 {
+  gaps = List.filled_by(@recipe.maps.size, part => @allowance(part) + @error())
   var widest = 0.0
   for part, gap in gaps { widest = max(widest, rounded_up(gap / @shrinkages[part])) }
 
   // That's wider than `spare` if a part shrinks so little that rounding could build up in it. It
   // can't unless the part is repeated, which shows in the margins that each menu's parts pass on.
-  var margins = List.filled(menus.size, widest)
+  var margins = List.filled(@recipe.menus.size, widest)
   while margins[whole_menu] > 1.1 * @spare() and @work <= most_work {
-    narrower = List.filled_by(menus.size, at => {
+    narrower = List.filled_by(@recipe.menus.size, at => {
       var margin = 0.0
-      for part in menus[at].parts {
-        margin = max(margin, gaps[part] + @maps[part].stretch() * margins[menu_after[part]])
+      for part in @recipe.menus[at].parts {
+        inner = margins[@recipe.menu_after[part]]
+        margin = max(margin, gaps[part] + @recipe.maps[part].stretch() * inner)
       }
 
       min(margins[at], rounded_up(margin))
@@ -180,19 +177,19 @@ fn Growth.margin(edit self, menus: [Menu], menu_after: [Int]) -> F64 {
 
     if narrower == margins { break }
     margins = narrower
-    @work += menus.sum(menu => 8 + menu.parts.size)
+    @work += @recipe.menus.sum(menu => 8 + menu.parts.size)
   }
 
   margins[whole_menu]
 }
 
-// Grows the hulls until every copy of every corner is within its allowance. Returns false if that's
-// more work than a limit.
-fn Growth.finish(edit self, limit: Int?) -> Bool {
-  claim result or limit is not none
+// Grows the hulls until every copy of every corner is within its allowance, or until that has
+// taken more work than a limit.
+fn Growth.grow(edit self, limit: Int?) {
+  claim @is_finished or limit is not none
 
   // The last round adds nothing, so it checks the final hulls however they were found.
-  loop {
+  while not @is_finished {
     for menu in 0..@hulls.size {
       for point in @hulls[menu].corners() {
         @pending.push(Corner { menu, point, gain: 0.0 }, has_more_gain)
@@ -203,7 +200,7 @@ fn Growth.finish(edit self, limit: Int?) -> Bool {
     while @pending.pop(has_more_gain) is some(corner) {
       if not @hulls[corner.menu].has_corner(corner.point) { continue }
       if @offer_copies(corner) { has_grown = true }
-      if limit is some(most) and @work > most { return false }
+      if limit is some(most) and @work > most { return }
 
       // Corners that have been overtaken would otherwise pile up by the million.
       if @pending.size > room {
@@ -212,7 +209,7 @@ fn Growth.finish(edit self, limit: Int?) -> Bool {
       }
     }
 
-    if not has_grown { return true }
+    @is_finished = not has_grown
   }
 }
 
@@ -221,7 +218,7 @@ fn Growth.offer_copies(edit self, corner: Corner) -> Bool {
   var has_grown = false
   for i in 0..@leaders[corner.menu].size {
     part = @leaders[corner.menu][i]
-    point = @maps[part].apply(corner.point)
+    point = @recipe.maps[part].apply(corner.point)
     for j in 0..@holders[part].size {
       if @offer(@holders[part][j], part, point) { has_grown = true }
     }

@@ -51,7 +51,7 @@ fn finds_point(
   proved require every region in regions { region.is_placed(shape, view) }
 
   inset = F64(min(view.width, view.height)) / 1000.0
-  on_shape = first_points(shape.unit_maps, shape.menus, shape.menu_after)
+  on_shape = shape.unit_recipe().first_points()
   var search = Search(shape, view, steps), rng = seeded.new(0)
   var pending = regions.filter(region => may_reach(region.placement(), view, inset))
 

@@ -6,8 +6,8 @@
 // replaced too. With one menu and ordinary parts, that's the usual game. A walk that stopped any
 // sooner would use nearly the same point again and again, and samples would come in clumps.
 
-import ./geometry { Affine, Point }
-import ./shape { Menu, Shape }
+import ./geometry { Point }
+import ./shape { Shape }
 import ./strides { Strides, most_stretch }
 
 // The points are in the coordinates where the shape's enclosing circle is the unit circle.
@@ -39,42 +39,10 @@ const longest_walk = 256
 // which could take any number of moves if a map barely shrinks.
 pub fn Orbit.new(shape: Shape) -> Orbit {
   Orbit {
-    points: first_points(shape.unit_maps, shape.menus, shape.menu_after),
+    points: shape.unit_recipe().first_points(),
     strides: List.filled_by(shape.menus.size, menu => Strides(shape, menu)),
     first_sizes: List.filled(shape.menus.size, 0.0),
   }
-}
-
-// Returns each menu's point whose ancestry always takes the first part that it may.
-pub fn first_points(maps: [Affine], menus: [Menu], menu_after: [Int]) -> List<Point> {
-  first_maps = menus.map(menu => maps[menu.parts[0]])
-  var known: List<Point?> = [none; menus.size]
-  var is_visited = List.filled(menus.size, false)
-  for start in 0..menus.size {
-    // Taking the first part of each menu leads to a known point, or else round in a loop.
-    var path = List<Int>(), menu = start
-    while not is_visited[menu] {
-      is_visited[menu] = true
-      path.push(menu)
-      menu = menu_after[menus[menu].parts[0]]
-    }
-
-    var point = known[menu]
-      else loop_point(first_maps, path[path.find(menu) else panic("it's on this path")..])
-    for earlier in reverse path {
-      point = first_maps[earlier].apply(point)
-      known[earlier] = point
-    }
-  }
-
-  known.map(point => point else panic("every menu has been on a path"))
-}
-
-// Returns the point whose ancestry goes round a loop of menus forever.
-fn loop_point(first_maps: [Affine], menus: [Int]) -> Point {
-  var once_round = Affine.scaling(1.0)
-  for menu in menus { once_round = once_round.after(first_maps[menu]) }
-  once_round.fixed_point()
 }
 
 // Moves one menu's point, given numbers from 0 to 1, and returns it.
@@ -112,22 +80,4 @@ fn Orbit.walk_from<E>(edit self, first: Move, random: fn() -> F64 fails E) fails
     stride = @strides[move.menu].list[move.choice]
     @points[move.menu] = stride.map.apply(@points[stride.menu])
   }
-}
-
-// Returns a point for each menu that's amid its parts, whatever their weights. It's an average of
-// points of the shape, so it's on any line that they're all on.
-pub fn middles(shape: Shape) -> List<Point> {
-  var points = first_points(shape.unit_maps, shape.menus, shape.menu_after)
-  for _ in 0..32 {
-    points = shape.menus.map(menu => {
-      var total = Point(0, 0)
-      for part in menu.parts {
-        total += shape.unit_maps[part].apply(points[shape.menu_after[part]])
-      }
-
-      total / F64(menu.parts.size)
-    })
-  }
-
-  points
 }

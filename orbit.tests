@@ -1,3 +1,4 @@
+import ./geometry { Affine }
 import ./shape { Part, whole_menu }
 
 fn on_line(name: Str, toward: F64, followed_by: List<Text>) -> Part {
@@ -17,13 +18,4 @@ test "every point is on the shape from the start, and stays on it" (moves: List<
       expect allowed[i].any(x => (found - Point(x, 0)).length() < 1e-12)
     }
   }
-}
-
-test "a middle is the average of a menu's points, with no regard to their weights" {
-  shape = Shape([
-    Part { name: "light", map: Affine.scaling(0.5, toward: Point(2, 1)), weight: 1.0 },
-    Part { name: "heavy", map: Affine.scaling(0.5, toward: Point(4, 1)), weight: 1e9 },
-  ])
-  middle = middles(shape)[whole_menu] * shape.enclosing.radius + shape.enclosing.center
-  expect (middle - Point(3, 1)).length() < 1e-6
 }

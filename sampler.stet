@@ -10,7 +10,7 @@ import random as seeded
 import ./geometry { Affine, Circle, Point }
 import ./grid { Grid }
 import ./lottery { Lottery }
-import ./orbit { Orbit, first_points, middles }
+import ./orbit { Orbit }
 import ./placement { Placement }
 import ./search { Region, Search, SearchProblem, covers, default_max_steps, shown_circle, sighting }
 import ./shape { Shape }

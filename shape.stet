@@ -9,6 +9,7 @@ import ./geometry { Affine, Circle, Point, square }
 import ./lineage { Lineage, depth_of, path_of }
 import ./lottery { Lottery }
 import ./placement
+import ./recipe { Recipe }
 import ./search {
   Region, Search, SearchProblem, covers, default_max_steps, pops_in_order, precedes, shown_circle,
 }
@@ -204,14 +205,19 @@ pub fn Shape.new(take parts: List<Part>) -> Shape fails ShapeProblem {
 
   positions = index_by_name(parts)
   (menus, menu_after) = build_menus(parts, positions)
-  maps = parts.map(part => part.map)
-  enclosing = enclosing_circle(maps) else fail :too_large
-  bounds = snug_circle(maps, menus, menu_after, enclosing)
-  unit_maps = parts.map(part => placement.unit_map(part.map, enclosing))
+  recipe = Recipe { maps: parts.map(part => part.map), menus, menu_after }
+  enclosing = enclosing_circle(recipe.maps) else fail :too_large
+  bounds = snug_circle(recipe, enclosing)
+  unit_maps = recipe.in_unit(enclosing).maps
   Shape { parts, bounds, enclosing, positions, unit_maps, menus, menu_after }
 }
 
-// Returns `bounds`, for the coordinates in which `enclosing` is the unit circle.
+// Returns its recipe, for the coordinates in which `enclosing` is the unit circle.
+internal fn Shape.unit_recipe(self) -> Recipe {
+  Recipe { maps: @unit_maps, menus: @menus, menu_after: @menu_after }
+}
+
+// Returns `bounds`, for those coordinates.
 internal fn Shape.unit_bounds(self) -> Circle {
   center = placement.unit_point(@bounds.center, @enclosing)
   Circle { center, radius: @bounds.radius / @enclosing.radius }

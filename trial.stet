@@ -78,7 +78,7 @@ fn enough_truly_land(shape: Shape, view: View, regions: [Region]) -> Bool {
   var rng = seeded.new(0), aim = warmed_up(shape, regions, edit rng)
   var landed = 0, rounded_in = 0
   error = blur(regions)
-  middle_of = middles(shape)
+  middle_of = shape.unit_recipe().middles()
   for _ in 0..most_samples {
     region = regions[aim.lottery.draw(rng.float())]
     inner = descend(shape, view, region, error, edit rng)
