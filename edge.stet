@@ -111,6 +111,14 @@ fn previewed(shape: Shape, view: View, regions: [Region]) -> List<Region> {
 // A copy inside a region, with the parts that lead to it from there, and its map to pixels.
 type Descent { parts: List<Int>, map: Affine, menu: Int }
 
+// Takes a point from the copy's coordinates to its region's. The maps are applied one at a time, so
+// that the point is rounded as a real sample is.
+fn Descent.to_region(self, shape: Shape, inner: Point) -> Point {
+  var point = inner
+  for part in reverse @parts { point = shape.unit_maps[part].apply(point) }
+  point
+}
+
 // A part that barely shrinks could otherwise make each descent go through millions of parts.
 const deepest_descent = 200
 

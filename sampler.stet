@@ -7,10 +7,10 @@
 part edge, trial
 
 import random as seeded
+import ./aim { Aim, Sample, Target }
 import ./geometry { Affine, Circle, Point }
 import ./grid { Grid }
 import ./lottery { Lottery }
-import ./orbit { Orbit }
 import ./placement { Placement }
 import ./search { Region, Search, SearchProblem, covers, default_max_steps, shown_circle, sighting }
 import ./shape { Shape }
@@ -20,17 +20,6 @@ pub data BadRandomNumber { number: F64 }
 
 BadRandomNumber is Shown {
   fn text(self) -> Text { "a random number has to be from 0 to 1, and {@number} isn't" }
-}
-
-// What a sample needs of a region.
-type Target { to_pixels: Affine, menu: Int }
-
-// Makes random points in some of a shape's regions.
-type Aim {
-  orbit: Orbit,
-  targets: List<Target>,
-  // Chooses a target.
-  lottery: Lottery,
 }
 
 pub type Sampler {
@@ -51,11 +40,11 @@ spec fn fits(circle: Circle, view: View) -> Bool {
     and circle.radius <= circle.center.y <= F64(view.height) - circle.radius
 }
 
-// Whether this target is the copy at the end of a path, with the menu of what that may hold.
-spec fn Target.is_at(self, shape: Shape, view: View, path: [Int]) -> Bool {
-  shape.leads_to(path, @menu)
+// Whether a target is the copy at the end of a path, with the menu of what that may hold.
+spec fn is_at(target: Target, shape: Shape, view: View, path: [Int]) -> Bool {
+  shape.leads_to(path, target.menu)
     and sighting(shape, view, path) is some(:placed(placed))
-    and identical(@to_pixels, placed.map)
+    and identical(target.to_pixels, placed.map)
 }
 
 // Makes a sampler whose grid is empty, and has a cell for each of the view's pixels. It fails
@@ -70,7 +59,7 @@ pub fn Sampler.new(shape: Shape, view: View, max_steps: Size = default_max_steps
     every path: List<Int> {
       if is_inside(shape, view, path) {
         result.aim is some(aim) and any target in aim.targets {
-          any depth in 0..=path.size { target.is_at(shape, view, path[..depth]) }
+          any depth in 0..=path.size { is_at(target, shape, view, path[..depth]) }
         }
       }
     }
@@ -79,7 +68,7 @@ pub fn Sampler.new(shape: Shape, view: View, max_steps: Size = default_max_steps
   regions = well_aimed(shape, view, max_steps)
   aim = if regions.is_empty() { none } else { some(Aim(shape, regions)) }
   prove every i in 0..regions.size {
-    aim is some(made) and made.targets[i].is_at(shape, view, regions[i].lineage.path())
+    aim is some(made) and is_at(made.targets[i], shape, view, regions[i].lineage.path())
   }
 
   Sampler { grid: Grid(view.width, view.height), aim }
@@ -87,7 +76,9 @@ pub fn Sampler.new(shape: Shape, view: View, max_steps: Size = default_max_steps
 
 // Returns the natural logarithm of the share of the shape's weight that samples are drawn from. A
 // pixel's share of the whole shape is about that share times its count, divided by `recorded`.
-pub fn Sampler.log_share(self) -> F64 { @aim?.lottery.log_total else -F64.infinity() }
+pub fn Sampler.log_share(self) -> F64 {
+  if @aim is some(aim) { aim.log_share() } else { -F64.infinity() }
+}
 
 // Records `count` more samples. `random` has to return independent numbers that are spread evenly
 // from 0 to 1. It's called twice for each sample, or more often if the shape has restrictions or
@@ -101,22 +92,7 @@ pub fn Sampler.sample<E>(edit self, count: Size, random: fn() -> F64 fails E)
   }
 
   edit aim = @aim else return @grid.record_outside(count)
-  for _ in 0..count { @grid.record(aim.next(() => checked(random()))) }
-}
-
-fn Aim.new(shape: Shape, regions: [Region]) -> Aim {
-  proved require every region in regions { not region.is_huge() }
-
-  targets =
-    regions.map(region => Target { to_pixels: region.placement().map, menu: region.lineage.menu })
-  lottery = Lottery(regions.map(region => region.lineage.log_share))
-  Aim { orbit: Orbit(shape), targets, lottery }
-}
-
-// Returns the pixel position of a sample.
-fn Aim.next<E>(edit self, random: fn() -> F64 fails E) -> Point fails E {
-  target = @targets[@lottery.draw(random())]
-  target.to_pixels.apply(@orbit.advance(target.menu, random))
+  for _ in 0..count { @grid.record(aim.next(() => checked(random())).point) }
 }
 
 fn checked(number: F64) -> F64 fails BadRandomNumber {
@@ -130,6 +106,10 @@ const first_round_steps = 100_000
 // Nor is the last round, at the window's very edge. Along a seam, each halving of the regions
 // doubles their number, so more steps would gain next to nothing.
 const edge_round_steps = 400_000
+
+// Each round is judged by a trial, which gets a sample for this many of its steps. So a longer
+// round gets a surer trial, and a trial usually costs less than its round.
+const steps_per_sample = 20
 
 // Returns the regions to aim at. If they reach too far past the window, hardly any sample lands in
 // it, and a blank grid would pass for an empty window. So they're split in longer and longer rounds
@@ -152,7 +132,7 @@ fn well_aimed(shape: Shape, view: View, max_steps: Size) -> List<Region> fails S
   var search = Search(shape, view, max_steps)
   var regions = tightened(shape, view, search.roots(), first_margin, first_round_steps)
   var round_steps = first_round_steps, steps_left = max_steps - search.steps
-  var trial = Trial(shape, view, regions, samples: round_steps / 20)
+  var trial = Trial(shape, view, regions, round_steps / steps_per_sample)
   while not trial.has_enough()
       and not regions.all(region => is_tight(region.circle(), view, later_margin)) {
     if steps_left <= 0 {
@@ -164,7 +144,7 @@ fn well_aimed(shape: Shape, view: View, max_steps: Size) -> List<Region> fails S
     round_steps *= 4
     regions = tightened(shape, view, regions, later_margin, min(round_steps, steps_left))
     steps_left -= round_steps
-    trial = Trial(shape, view, regions, samples: round_steps / 20)
+    trial = Trial(shape, view, regions, round_steps / steps_per_sample)
   }
 
   if not is_starved(shape, view, regions, trial, max_steps) { return regions }
@@ -180,7 +160,7 @@ fn is_edge_at_fault(shape: Shape, view: View, regions: [Region], trial: Trial) -
   proved require every region in regions { region.is_placed(shape, view) }
 
   is_crowded = trial.is_crowded()
-    or (trial.landed == trial.on_edge
+    or (trial.landed_clear() == 0
       and Trial(shape, view, previewed(shape, view, regions), trial.samples).is_crowded())
   is_crowded and shows_shape(shape, view, regions, edge_round_steps) == true
 }
