@@ -1,6 +1,6 @@
 // Tells what's inside a window from what's only on its edge.
 
-part of sampler
+part of aiming
 
 // What's outside the window by less than this many pixels is at its very edge, where `max_steps`
 // isn't spent. With no margin at all, a shape that lies along an edge would be split forever.
@@ -26,28 +26,35 @@ fn blur(regions: [Region]) -> F64 {
 const followed_copies = 1000
 
 // Whether some point of the shape is inside the window by more than a thousandth of its shorter
-// side, or none if `steps` is too few to tell. `regions` has to hold all that the window shows.
-fn shows_shape(shape: Shape, view: View, regions: [Region], steps: Size) -> Bool? {
+// side. It's unsettled if there were too few steps to tell.
+type Presence = shown | absent | unsettled
+
+// `regions` has to hold all that the window shows.
+fn presence(shape: Shape, view: View, regions: [Region], steps: Size) -> Presence {
   proved require every region in regions { region.is_placed(shape, view) }
 
-  if finds_point(shape, view, regions, steps) is some(answer) { return answer }
+  answer = look_for_point(shape, view, regions, steps)
+  if answer is not :unsettled { return answer }
 
   // Too many copies line a long window to split them all, but a few may do to find a point. Those
   // are drawn from the roots, since nearly all of `regions` are on the heavy side of a seam.
   var search = Search(shape, view, steps)
-  roots = search.roots() catch _ { return none }
-  if finds_point(shape, view, roots, steps, breadth: followed_copies) == true { true } else { none }
+  roots = search.roots() catch _ { return :unsettled }
+  match look_for_point(shape, view, roots, steps, breadth: followed_copies) {
+    :shown => :shown
+    :absent | :unsettled => :unsettled
+  }
 }
 
-// Looks for such a point in smaller and smaller copies, and returns none if `steps` runs out. Given
-// a `breadth`, it splits only about that many in each round, and so it may miss one.
-fn finds_point(
+// Looks for such a point in smaller and smaller copies. Given a `breadth`, it splits only about
+// that many in each round, and so it may call the shape absent when it isn't.
+fn look_for_point(
   shape: Shape,
   view: View,
   regions: [Region],
   steps: Size,
   breadth: Size? = none,
-) -> Bool? {
+) -> Presence {
   proved require every region in regions { region.is_placed(shape, view) }
 
   inset = F64(min(view.width, view.height)) / 1000.0
@@ -60,20 +67,20 @@ fn finds_point(
     invariant every region in pending { region.is_placed(shape, view) }
 
     points = pending.map(region => region.placement().map.apply(on_shape[region.lineage.menu]))
-    if points.any(point => depth_in(view, point) > inset) { return true }
+    if points.any(point => depth_in(view, point) > inset) { return :shown }
 
     var copies = List<Region>()
     for region in pending {
       invariant every inner in copies { inner.is_placed(shape, view) }
 
       if breadth is some(few) and rng.below(pending.size) >= few { continue }
-      search.split(region, edit copies) catch _ { return none }
+      search.split(region, edit copies) catch _ { return :unsettled }
     }
 
     pending = copies.filter(inner => may_reach(inner.placement(), view, inset))
   }
 
-  false
+  :absent
 }
 
 // Returns a sample of the regions that more steps would lead to. It's only good for a trial, since

@@ -1,7 +1,7 @@
 // Tries an aim before it's kept. These samples are never recorded, so they don't need the caller's
 // numbers.
 
-part of sampler
+part of aiming
 
 // The promise is that about one sample in this many lands.
 const samples_per_hit = 100
