@@ -1,4 +1,5 @@
-import ./model { Drawing, fern_maps }
+import ./model { Drawing }
+import ./tests/shapes { fern_maps }
 
 fn expect_enclosed(maps: [Affine]) {
   circle = enclosing_circle(maps) else panic("no circle")

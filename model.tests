@@ -106,13 +106,6 @@ pub fn with_one_number(at: Int, number: F64) -> Affine {
   Affine { xx: n[0], xy: n[1], yx: n[2], yy: n[3], dx: n[4], dy: n[5] }
 }
 
-pub const fern_maps: List<Affine> = [
-  Affine { yy: 0.16 },
-  Affine { xx: 0.85, xy: 0.04, yx: -0.04, yy: 0.85, dy: 1.6 },
-  Affine { xx: 0.2, xy: -0.26, yx: 0.23, yy: 0.22, dy: 1.6 },
-  Affine { xx: -0.15, xy: 0.28, yx: 0.26, yy: 0.24, dy: 0.44 },
-]
-
 test "the model tells a circle that's just large enough from one that isn't" {
   ellipse = matrix(Affine { xx: 2.0, yy: 1.0, dx: 3.0, dy: 4.0 })
   expect holds(Circle { center: Point(0, 0), radius: 7.000000000000001 }, ellipse)

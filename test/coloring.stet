@@ -2,17 +2,13 @@
 // case is where the square's quarters meet, since the pieces there are deep and yet share no names.
 
 import fractal { Affine, Part, Picture, Point, Shape, View }
+import ../tests/shapes { square }
 
 const side = 200
 
 // Returns the shortest of several times, since a busy machine only ever adds to one.
 fn time_to_color(center: Point, span: F64) -> Duration {
-  square = Shape(List.filled_by(4, i => Part {
-    name: "{i}",
-    map: Affine.scaling(0.5, toward: Point(F64(i % 2), F64(i / 2))),
-  }))
-
-  var picture = Picture(square, View(center, span, side, side)), best = 1h
+  var picture = Picture(square([1.0; 4]), View(center, span, side, side)), best = 1h
   picture.refine(10_000_000)
   for _ in 0..20 {
     start = Clock.monotonic()

@@ -2,13 +2,7 @@
 
 import fractal { Affine, Part, Picture, Point, Shape, View }
 import random
-
-fn spiral(scale: F64) -> List<Part> {
-  [
-    Part { name: "a", map: Affine.scaling(scale).turned(17) },
-    Part { name: "b", map: Affine.scaling(0.02).moved(Point(1, 0)) },
-  ]
-}
+import ../tests/shapes { spiral_parts }
 
 data Timing { time: Duration, steps: Int, covered: Int }
 
@@ -22,8 +16,8 @@ fn timed(parts: [Part], span: F64 = 1e-300, steps: Size = 1_000_000) -> Timing {
 // It gets a few tries, since a busy machine can slow either picture.
 fn is_dot_cheap(scale: F64, covered: Int) -> Bool {
   for _ in 0..3 {
-    plain = timed(spiral(scale))
-    dotted = timed(spiral(scale) + [Part { name: "dot", map: Affine {} }])
+    plain = timed(spiral_parts(scale, bud: 0.02))
+    dotted = timed(spiral_parts(scale, bud: 0.02) + [Part { name: "dot", map: Affine {} }])
     Console.print("without the dot {plain}, and with it {dotted}")
     if dotted.time <= plain.time * 3 {
       return plain.covered == covered and dotted.covered == covered
@@ -37,7 +31,7 @@ fn is_dot_cheap(scale: F64, covered: Int) -> Bool {
 fn drawn_spiral(edit rng: random.Rng) -> List<Part> {
   size = [0.0, 0.0, F64(10).pow(-8.0 - 100.0 * rng.float())][rng.below(3)]
   eye = Part { name: "eye", map: Affine { xx: size, yy: size * F64(rng.below(2)) } }
-  [a, b] = spiral(0.99) else panic("it has two parts")
+  [a, b] = spiral_parts(0.99, bud: 0.02) else panic("it has two parts")
   var parts: List<Part> = [
     Part { ..a, followed_by: ["c", "b", "eye"] },
     Part { ..a, name: "c", followed_by: ["a", "b", "eye"] },

@@ -2,6 +2,7 @@
 // ones whose snug circle would take far too long to find.
 
 import fractal { Affine, Part, Point, Shape }
+import ../tests/shapes { dragon, maple, restricted_square, square }
 
 fn unrestricted(maps: [Affine]) -> List<Part> {
   List.filled_by(maps.size, i => Part { name: "{i}", map: maps[i] })
@@ -44,23 +45,11 @@ fn is_made(label: Str, parts: [Part], within_time: Duration, most_radius: F64) -
 }
 
 fn main() -> u8 {
-  dragon = [
-    Affine { xx: 0.5, xy: -0.5, yx: 0.5, yy: 0.5 },
-    Affine { xx: -0.5, xy: -0.5, yx: 0.5, yy: -0.5, dx: 1.0 },
-  ]
-  maple = [
-    Affine { xx: 0.14, xy: 0.01, yy: 0.51, dx: -0.08, dy: -1.31 },
-    Affine { xx: 0.43, xy: 0.52, yx: -0.45, yy: 0.5, dx: 1.49, dy: -0.75 },
-    Affine { xx: 0.45, xy: -0.49, yx: 0.47, yy: 0.47, dx: -1.62, dy: -0.74 },
-    Affine { xx: 0.49, yy: 0.51, dx: 0.02, dy: 1.62 },
-  ]
-  square = List.filled_by(4, i => Affine.scaling(0.5, toward: Point(F64(i % 2), F64(i / 2))))
-
   results = [
-    is_made("dragon", unrestricted(dragon), 100ms, 0.8064),
-    is_made("maple leaf", unrestricted(maple), 100ms, 3.769),
-    is_made("restricted square", never_repeated(square), 100ms, 0.5376),
-    is_made("square and a copy", with_decoy(unrestricted(square)), 100ms, 0.76),
+    is_made("dragon", dragon().parts, 100ms, 0.8064),
+    is_made("maple leaf", maple().parts, 100ms, 3.769),
+    is_made("restricted square", restricted_square().parts, 100ms, 0.5376),
+    is_made("square and a copy", with_decoy(square([1.0; 4]).parts), 100ms, 0.76),
     is_made("10 parts at 0.99", with_decoy(never_repeated(ring(10, 0.99))), 5s, 100.0),
     is_made("70 parts at 0.9", with_decoy(never_repeated(ring(70, 0.9))), 5s, 100.0),
     is_made("220 parts at 0.5", with_decoy(never_repeated(ring(220, 0.5))), 5s, 100.0),

@@ -4,15 +4,9 @@ import exec
 import fractal { Affine, Part, Picture, Point, Shape, View }
 import random
 import unix
+import ../tests/shapes { spiral_parts }
 
 const drawn_cases = 24
-
-fn spiral(scale: F64) -> List<Part> {
-  [
-    Part { name: "a", map: Affine.scaling(scale).turned(17) },
-    Part { name: "b", map: Affine.scaling(0.02).moved(Point(1, 0)) },
-  ]
-}
 
 fn peak_bytes() -> Int {
   :ok(_, _, bytes) = Process.resource_usage() else panic("the memory can't be measured")
@@ -20,7 +14,8 @@ fn peak_bytes() -> Int {
 }
 
 fn is_spiral_small() -> Bool {
-  var picture = Picture(Shape(spiral(0.9999)), View(Point(0, 0), 2.72, 120, 90))
+  spiral = Shape(spiral_parts(0.9999, bud: 0.02))
+  var picture = Picture(spiral, View(Point(0, 0), 2.72, 120, 90))
   picture.refine(100_000_000)
   Console.print("{picture.covered_count()} pixels took {peak_bytes()} bytes")
   picture.covered_count() == 6416 and picture.empty_count() == 4384 and peak_bytes() < 50_000_000
@@ -28,7 +23,7 @@ fn is_spiral_small() -> Bool {
 
 // The part that turns may be two that take turns, and the eye may have a tiny copy in it.
 fn drawn_spiral(scale: F64, edit rng: random.Rng) -> Shape {
-  var parts = spiral(scale)
+  var parts = spiral_parts(scale, bud: 0.02)
   if rng.below(2) == 0 { parts.push(Part { name: "e", map: Affine.scaling(1e-9) }) }
   if rng.below(2) == 0 {
     names = parts.map(part => part.name)

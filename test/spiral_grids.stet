@@ -2,15 +2,13 @@
 
 import fractal { Affine, Part, Point, Sampler, Shape, View }
 import random
+import ../tests/shapes { spiral_parts }
 
 // Of the samples that land, the share in the middle has to be within `leeway` of `middle_share`.
 data Case { scale: F64, span: F64, runs: u64, middle_share: F64, leeway: F64 }
 
 fn is_full(case: Case, is_reversed: Bool) -> Bool {
-  var parts: List<Part> = [
-    Part { name: "a", map: Affine.scaling(case.scale).turned(17) },
-    Part { name: "b", map: Affine.scaling(0.01).moved(Point(1, 0)) },
-  ]
+  var parts = spiral_parts(case.scale, bud: 0.01)
   if is_reversed { parts.reverse() }
 
   empty = Sampler(Shape(parts), View(Point(0, 0), case.span, 64, 64))

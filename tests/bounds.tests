@@ -3,18 +3,7 @@
 import fractal { Affine, Part, Picture, Point, Shape, View }
 import ../internals { enclosing }
 import ./reading { finished }
-import ./samples { maple, quarters, square }
-
-fn dragon(weights: [F64?; 2] = [none, none]) -> Shape {
-  Shape([
-    Part { name: "a", map: Affine { xx: 0.5, xy: -0.5, yx: 0.5, yy: 0.5 }, weight: weights[0] },
-    Part {
-      name: "b",
-      map: Affine { xx: -0.5, xy: -0.5, yx: 0.5, yy: -0.5, dx: 1.0 },
-      weight: weights[1],
-    },
-  ])
-}
+import ./shapes { dragon, maple, quarters, square }
 
 // The unit square, and one copy of it that's scaled by `factor` and starts at (2, 0).
 fn two_squares(factor: F64) -> Shape {

@@ -3,7 +3,8 @@
 import fractal { Affine, Part, Point, Shape }
 import ../internals { enclosing }
 import ../model { Matrix }
-import ./samples { Sketches, fern, maple, sketched }
+import ./shapes { fern, maple }
+import ./sketches { Sketches, sketched }
 
 // Splits each allowed copy until its copy of the enclosing circle is inside the shape's circle. A
 // point that's outside would be split forever.

@@ -2,7 +2,7 @@
 
 import fractal { Affine, Grid, Part, Point, Sampler, Shape, View, default_max_steps }
 import random
-import ./samples { fern, square }
+import ./shapes { fern, square }
 
 const tile = F64(1).ldexp(-20)
 

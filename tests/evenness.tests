@@ -2,6 +2,7 @@
 
 import fractal { Affine, Grid, Part, Point, Sampler, Shape, View }
 import random
+import ./shapes { spiral_parts }
 
 fn grid_of(shape: Shape, view: View, count: Size) -> Grid {
   var rng = random.new(1), sampler = Sampler(shape, view)
@@ -116,8 +117,9 @@ data Spiral { slowness: Slowness, arm: Arm, power: Power, is_reversed: Bool }
 fn Spiral.shape(self) -> Shape {
   scale = 1.0 - 0.01 * F64(10).pow(-F64(@slowness) / 2.0)
   weight = scale.powi(@power)
-  a = Part { name: "a", map: Affine.scaling(scale).turned(17), weight }
-  b = Part { name: "b", map: Affine.scaling(0.01).moved(Point(1, 0)), weight: 1.0 - weight }
+  [turning, bud] = spiral_parts(scale, bud: 0.01) else panic("it has two parts")
+  a = Part { ..turning, weight }
+  b = Part { ..bud, weight: 1.0 - weight }
   var parts: List<Part> = match @arm {
     :single => [a, b]
     :alternating => [

@@ -1,7 +1,7 @@
 import fractal { Affine, Part, Point, Shape, View }
 import random
 import ../internals { enclosing }
-import ./samples { fern, gasket }
+import ./shapes { fern, gasket }
 
 // Returns an ancestry that never settles into a pattern.
 fn wandering(names: [Text], depth: Size) -> List<Text> {

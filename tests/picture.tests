@@ -3,7 +3,7 @@
 import fractal { Affine, Part, Picture, Point, Sampler, Shape, View }
 import random
 import ../internals { enclosing }
-import ./samples { fern, gasket, maple, restricted_square, square }
+import ./shapes { fern, gasket, maple, restricted_square, square }
 import ./reading { finished, kinds, label_at, labels }
 
 // The square's parts are named 0, 1, 2 and 3.

@@ -2,7 +2,8 @@ import fractal { Affine, Part, Piece, Point, Shape, Side, View }
 import random
 import ../internals { enclosing }
 import ../model { Matrix }
-import ./samples { Sketches, fern, gasket, quarters, sketched }
+import ./shapes { fern, gasket, quarters }
+import ./sketches { Sketches, sketched }
 
 const width = 64
 const height = 48

@@ -1,6 +1,7 @@
 import fractal { Affine, BadRandomNumber, Grid, Part, Point, Sampler, Shape, View }
 import random
-import ./samples { Sketches, cut_line, fern, gasket, maple, quarters, restricted_square, sketched }
+import ./shapes { cut_line, fern, gasket, maple, quarters, restricted_square, spiral_parts }
+import ./sketches { Sketches, sketched }
 
 fn sampled(shape: Shape, view: View, count: Size) -> Sampler {
   var rng = random.new(1), sampler = Sampler(shape, view)
@@ -220,10 +221,7 @@ test "a sampler that has too few steps to aim at the window fails" {
 }
 
 test "samples keep landing in the eye of a slow spiral, where the first ones start" {
-  spiral = Shape([
-    Part { name: "turn", map: Affine.scaling(0.9999).turned(20) },
-    Part { name: "bud", map: Affine.scaling(0.03, toward: Point(1, 0)) },
-  ])
+  spiral = Shape(spiral_parts(0.9999, bud: 0.03, degrees: 20.0, bud_at: 0.97))
   var rng = random.new(1), sampler = Sampler(spiral, View(Point(0, 0), 1e-5, 8, 6))
   sampler.sample(20_000, () => rng.float())
   at_first = sampler.grid.counts.sum()
@@ -301,11 +299,8 @@ test "a source that keeps failing partway through a sample gives the recorded gr
 
 test "two heavy parts that barely shrink can be sampled whole, but not in a zoom" {
   set_time_limit(120s)
-  shape = Shape([
-    Part { name: "a", map: Affine.scaling(0.99999).turned(17) },
-    Part { name: "b", map: Affine.scaling(0.01).moved(Point(1, 0)) },
-    Part { name: "c", map: Affine.scaling(0.99999).turned(-40) },
-  ])
+  other_way = Part { name: "c", map: Affine.scaling(0.99999).turned(-40) }
+  shape = Shape(spiral_parts(0.99999, bud: 0.01) + [other_way])
 
   var rng = random.new(1), sampler = Sampler(shape, shape.view(16, 16), max_steps: 20_000)
   sampler.sample(1000, () => rng.float())

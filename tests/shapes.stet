@@ -1,7 +1,7 @@
-// Shapes that several tests use.
+// Shapes for the tests here and the scripts in test/. It isn't a .tests file, since a script can't
+// import one.
 
 import fractal { Affine, Part, Point, Shape }
-import ../model { Drawn, fern_maps }
 
 pub fn gasket() -> Shape {
   Shape([
@@ -10,6 +10,13 @@ pub fn gasket() -> Shape {
     Part { name: "top", map: Affine.scaling(0.5, toward: Point(0, 1)) },
   ])
 }
+
+pub const fern_maps: List<Affine> = [
+  Affine { yy: 0.16 },
+  Affine { xx: 0.85, xy: 0.04, yx: -0.04, yy: 0.85, dy: 1.6 },
+  Affine { xx: 0.2, xy: -0.26, yx: 0.23, yy: 0.22, dy: 1.6 },
+  Affine { xx: -0.15, xy: 0.28, yx: 0.26, yy: 0.24, dy: 0.44 },
+]
 
 pub fn fern() -> Shape {
   names = ["stem", "rest", "left", "right"]
@@ -25,6 +32,26 @@ pub fn maple() -> Shape {
     Affine { xx: 0.49, yy: 0.51, dx: 0.02, dy: 1.62 },
   ]
   Shape(List.filled_by(4, i => Part { name: "{i}", map: maps[i] }))
+}
+
+pub fn dragon(weights: [F64?; 2] = [none, none]) -> Shape {
+  Shape([
+    Part { name: "a", map: Affine { xx: 0.5, xy: -0.5, yx: 0.5, yy: 0.5 }, weight: weights[0] },
+    Part {
+      name: "b",
+      map: Affine { xx: -0.5, xy: -0.5, yx: 0.5, yy: -0.5, dx: 1.0 },
+      weight: weights[1],
+    },
+  ])
+}
+
+// Returns a spiral's two parts. Part a scales by `scale` and turns about the origin, which is the
+// spiral's eye. Part b is a bud on its arm, which scales by `bud` and moves right by `bud_at`.
+pub fn spiral_parts(scale: F64, bud: F64, degrees: F64 = 17.0, bud_at: F64 = 1.0) -> List<Part> {
+  [
+    Part { name: "a", map: Affine.scaling(scale).turned(degrees) },
+    Part { name: "b", map: Affine.scaling(bud).moved(Point(bud_at, 0)) },
+  ]
 }
 
 // The line from (0, 0) to (1, 0), in two parts that meet at `seam`. If that's past the middle, the
@@ -64,21 +91,5 @@ pub fn restricted_square() -> Shape {
     ..part,
     followed_by: names.filter(name => name != part.name),
     weight: none,
-  }))
-}
-
-// Bit i of `allowed` lets part i follow. If that leaves none, there's no restriction.
-pub data Sketch { drawn: Drawn, allowed: u8 }
-pub type Sketches = List<Sketch> where 1 <= it.size <= 3
-
-pub fn sketched(sketches: Sketches) -> Shape {
-  Shape(List.filled_by(sketches.size, at => {
-    var names = List<Text>()
-    for i in 0..sketches.size {
-      if (sketches[at].allowed >> i) & 1 == 1 { names.push("{i}") }
-    }
-
-    followed_by = if names.is_empty() { none } else { some(names) }
-    Part { name: "{at}", map: sketches[at].drawn.map(), followed_by }
   }))
 }
