@@ -1,5 +1,6 @@
 import ./geometry { Point }
 import ./shape { Part }
+import ./tests/sketches { names_in }
 
 type Weight = Int where 1 <= it <= 1000
 
@@ -11,17 +12,13 @@ type Plans = List<Plan> where 1 <= it.size <= 4
 fn planned(plans: [Plan]) -> Shape {
   Shape(List.filled_by(plans.size, at => {
     plan = plans[at]
-    allowed = List.filled_by(plans.size, i => i).filter(i => (plan.allowed >> i) & 1 == 1)
+    names = names_in(plan.allowed, plans.size)
     Part {
       name: "{at}",
       map: Affine.scaling(F64(plan.percent) / 100.0)
         .turned(F64(at) * 50.0)
         .moved(Point(F64(at), 1)),
-      followed_by: if allowed.is_empty() {
-        ["{(at + 1) % plans.size}"]
-      } else {
-        allowed.map(i => "{i}")
-      },
+      followed_by: if names.is_empty() { ["{(at + 1) % plans.size}"] } else { names },
       weight: F64(plan.weight),
     }
   }))

@@ -3,6 +3,7 @@
 import fractal { Affine, Part, Picture, Point, Shape, View }
 import random
 import ../tests/shapes { spiral_parts }
+import ./timing { Attempt, passes_in_time }
 
 data Timing { time: Duration, steps: Int, covered: Int }
 
@@ -13,18 +14,16 @@ fn timed(parts: [Part], span: F64 = 1e-300, steps: Size = 1_000_000) -> Timing {
   Timing { time: Clock.monotonic() - start, steps: picture.steps, covered: picture.covered_count() }
 }
 
-// It gets a few tries, since a busy machine can slow either picture.
 fn is_dot_cheap(scale: F64, covered: Int) -> Bool {
-  for _ in 0..3 {
+  passes_in_time(() => {
     plain = timed(spiral_parts(scale, bud: 0.02))
     dotted = timed(spiral_parts(scale, bud: 0.02) + [Part { name: "dot", map: Affine {} }])
     Console.print("without the dot {plain}, and with it {dotted}")
-    if dotted.time <= plain.time * 3 {
-      return plain.covered == covered and dotted.covered == covered
+    Attempt {
+      is_quick: dotted.time <= plain.time * 3,
+      is_right: plain.covered == covered and dotted.covered == covered,
     }
-  }
-
-  false
+  })
 }
 
 // Returns a spiral whose names take turns, with a part in its eye that's a point, tiny or flat.
@@ -45,16 +44,14 @@ fn drawn_spiral(edit rng: random.Rng) -> List<Part> {
 // A step has to cost about the same however long the ancestry is. A step at the shallower zoom has
 // numbers that are at least half as long, and an ancestry that's a tenth as long.
 fn are_steps_steady(parts: [Part]) -> Bool {
-  for _ in 0..3 {
+  passes_in_time(() => {
     shallow = timed(parts, span: 1e-30, steps: 25_000)
     deep = timed(parts, steps: 250_000)
     step_times =
       [shallow, deep].map(timing => timing.time.float_seconds() * 1e6 / F64(timing.steps))
     Console.print("{parts.map(part => part.name)}: steps take {step_times} microseconds")
-    if step_times[1] <= step_times[0] * 3.0 { return true }
-  }
-
-  false
+    Attempt { is_quick: step_times[1] <= step_times[0] * 3.0 }
+  })
 }
 
 fn main() -> u8 {

@@ -3,6 +3,7 @@
 
 import fractal { Affine, Part, Point, Shape }
 import ../tests/shapes { dragon, maple, restricted_square, square }
+import ./timing { Attempt, passes_in_time }
 
 fn unrestricted(maps: [Affine]) -> List<Part> {
   List.filled_by(maps.size, i => Part { name: "{i}", map: maps[i] })
@@ -31,17 +32,14 @@ fn with_decoy(take parts: List<Part>) -> List<Part> {
   (parts + [decoy]).map(part => Part { ..part, followed_by: part.followed_by else names })
 }
 
-// Keeps the shortest of a few times, since a busy machine only ever adds to one.
 fn is_made(label: Str, parts: [Part], within_time: Duration, most_radius: F64) -> Bool {
-  for _ in 0..3 {
+  passes_in_time(() => {
     start = Clock.monotonic()
     radius = Shape(copy parts).bounds.radius
     time = Clock.monotonic() - start
     Console.print("{label}: a radius of {radius} in {time}")
-    if time < within_time { return radius <= most_radius }
-  }
-
-  false
+    Attempt { is_quick: time < within_time, is_right: radius <= most_radius }
+  })
 }
 
 fn main() -> u8 {

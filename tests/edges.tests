@@ -1,7 +1,7 @@
 // Sampling a window that has a seam or a side of the shape right on its edge.
 
 import fractal { Affine, Grid, Part, Point, Sampler, Shape, View, default_max_steps }
-import random
+import ./reading { sampled }
 import ./shapes { fern, square }
 
 const tile = F64(1).ldexp(-20)
@@ -12,12 +12,6 @@ fn left_of_seam() -> View {
 
 fn right_of_seam() -> View {
   View(Point(0.5 + tile / 2.0, 0.25 + tile / 2.0), tile, 64, 64)
-}
-
-fn grid_of(shape: Shape, view: View, max_steps: Size = default_max_steps) -> Grid {
-  var rng = random.new(1), sampler = Sampler(shape, view, max_steps)
-  sampler.sample(100_000, () => rng.float())
-  sampler.grid
 }
 
 // Stands for a whole grid, so that a test can tell if any count changes.
@@ -36,12 +30,13 @@ fn expect_picture_or_refusal(
   top_share: F64 = 0.5,
   max_steps: Size = default_max_steps,
 ) {
-  grid = grid_of(shape, view, max_steps) catch problem {
+  sampler = sampled(shape, view, 100_000, max_steps) catch problem {
     expect "{problem}".contains("moving the window a little") and not "{problem}".contains("steps")
     return
   }
 
   // These limits leave room for chance, and for samples that are rounded across a pixel's edge.
+  grid = sampler.grid
   landed = grid.counts.sum()
   tolerance = 0.05 + 2.0 / F64(landed).sqrt()
   expect landed >= 100_000 / 200 and landed + grid.outside == 100_000
@@ -62,7 +57,7 @@ test "a tile that starts on a heavy seam isn't just a line along its edge" {
 }
 
 test "a tile on the heavy side of a seam keeps its grid" {
-  grid = grid_of(square([3, 1, 3, 1]), right_of_seam())
+  grid = sampled(square([3, 1, 3, 1]), right_of_seam()).grid
   expect grid.counts.sum() == 87_206 and fingerprint(grid) == 505_973_512
 }
 
@@ -71,32 +66,32 @@ test "a tile that only touches the square's side is empty, and isn't refused" {
     View(Point(-0.5, 0.5), 1.0, 64, 64),
     View(Point(-tile / 2.0, 0.25 + tile / 2.0), tile, 64, 64),
   )
-  expect grid_of(square([3, 1, 3, 1]), view).outside == 100_000
+  expect sampled(square([3, 1, 3, 1]), view).grid.outside == 100_000
 }
 
 test "a shape that lies along the top edge keeps its grid" {
   ends = [Point(0, 0), Point(1, 0)]
   dust = Shape(ends.map(end => Part { name: "{end}", map: Affine.scaling(1.0 / 3.0, toward: end) }))
-  grid = grid_of(dust, View(Point(0.5, -0.5), 1.0, 64, 64))
+  grid = sampled(dust, View(Point(0.5, -0.5), 1.0, 64, 64)).grid
   expect grid.counts[..64].sum() == 100_000 and fingerprint(grid) == 310_827_808
 }
 
 test "so does one whose samples pile up on an edge from inside, or lie flat along it" {
-  expect fingerprint(grid_of(square([1e6, 1, 1e6, 1]), right_of_seam())) == 850_506_994
-  expect fingerprint(grid_of(fern(), View(Point(0.5, 1), 1.0, 64, 64))) == 418_665_885
+  expect fingerprint(sampled(square([1e6, 1, 1e6, 1]), right_of_seam()).grid) == 850_506_994
+  expect fingerprint(sampled(fern(), View(Point(0.5, 1), 1.0, 64, 64)).grid) == 418_665_885
 
   // This edge is on a seam inside the copies that samples are aimed at.
   on_small_seam = right_of_seam().panned(Point(-1.0 / 16.0, 0))
-  expect fingerprint(grid_of(square([99, 1, 99, 1]), on_small_seam)) == 128_364_364
+  expect fingerprint(sampled(square([99, 1, 99, 1]), on_small_seam).grid) == 128_364_364
 }
 
 test "so does a tile beside the square, even if samples are rounded into it" {
   beside = View(Point(1.0 + tile / 2.0, 0.25 + tile / 2.0), tile, 64, 64)
-  expect fingerprint(grid_of(square([1, 9, 1, 9]), beside, max_steps: 1000)) == 213_274_327
+  expect fingerprint(sampled(square([1, 9, 1, 9]), beside, max_steps: 1000).grid) == 213_274_327
 }
 
 test "a heavy seam that's a thousandth of a pixel away leaves the tile its picture" {
-  grid = grid_of(square([3, 1, 3, 1]), left_of_seam().panned(Point(0.001, 0)))
+  grid = sampled(square([3, 1, 3, 1]), left_of_seam().panned(Point(0.001, 0))).grid
   expect grid.outside < 1000
   expect F64(grid.counts.chunks(64).list().sum(row => row[..32].sum())).is_near(75_000, 1500)
 }
@@ -142,7 +137,7 @@ test "a shape has to reach over a thousandth of the way in before a blank grid i
   // The square's light side pokes into this window, and nearly all the weight stays outside.
   shape = square([1e4, 1, 1e4, 1])
   beside = View(Point(1.5, 0.5), 1.0, 1000, 1000)
-  expect grid_of(shape, beside.panned(Point(0.95, 0))).counts.sum() < 100
+  expect sampled(shape, beside.panned(Point(0.95, 0))).grid.counts.sum() < 100
 
   // Circles can't settle a reach of exactly a thousandth, however many steps they're given. In the
   // narrower window, that reach stops just short of the heavy line at 1/1024.

@@ -2,13 +2,8 @@
 
 import fractal { Affine, Grid, Part, Point, Sampler, Shape, View }
 import random
+import ./reading { sampled }
 import ./shapes { spiral_parts }
-
-fn grid_of(shape: Shape, view: View, count: Size) -> Grid {
-  var rng = random.new(1), sampler = Sampler(shape, view)
-  sampler.sample(count, () => rng.float())
-  sampler.grid
-}
 
 test "a piece's samples don't come in clumps if the shape has many lists of followers" {
   set_time_limit(120s)
@@ -24,7 +19,7 @@ test "a piece's samples don't come in clumps if the shape has many lists of foll
     followed_by: List.filled_by(4, j => "{(4 * i + j) % count}"),
   }))
 
-  grid = grid_of(shape, shape.view_of(ancestry.map(part => "{part}"), 400, 400), 100_000)
+  grid = sampled(shape, shape.view_of(ancestry.map(part => "{part}"), 400, 400), 100_000).grid
   expect grid.counts.count(hits => hits > 0) >= 14_500
   expect grid.counts.all(hits => hits <= 50)
 }
@@ -88,7 +83,7 @@ test "any copy's densities are those of its weights, however the restrictions ar
 
   // The copy just fills the window, so each of those that are five names further in is one pixel.
   view = View(corner + Point(span, span) / 2.0, span, 243, 243)
-  grid = grid_of(writing.dust(weights), view, 50_000)
+  grid = sampled(writing.dust(weights), view, 50_000).grid
   var counts = List<Int>(), shares = List<F64>()
   for cell in 0..1024 {
     var x = 0, y = 0, share = 1.0

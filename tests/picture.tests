@@ -1,10 +1,9 @@
 // Pictures whose answers are known.
 
 import fractal { Affine, Part, Picture, Point, Sampler, Shape, View }
-import random
 import ../internals { enclosing }
 import ./shapes { fern, gasket, maple, restricted_square, square }
-import ./reading { finished, kinds, label_at, labels }
+import ./reading { finished, kinds, label_at, labels, sampled }
 
 // The square's parts are named 0, 1, 2 and 3.
 fn plain_square() -> Shape { square([1.0; 4]) }
@@ -169,14 +168,14 @@ test "the whole maple leaf can be drawn a little at a time, and has every sample
 
   expect kinds(picture) == kinds(whole) and agrees(picture, whole)
 
-  var rng = random.new(1), sampler = Sampler(maple(), view), first_names = Set<Text>()
-  sampler.sample(1_000_000, () => rng.float())
+  grid = sampled(maple(), view, 1_000_000).grid
+  var first_names = Set<Text>()
   for y in 0..600 {
     for x in 0..800 {
       if name_at(whole, x, y, 0) is some(name) {
         first_names.add(name)
       } else {
-        expect sampler.grid.count_at(x, y) == 0
+        expect grid.count_at(x, y) == 0
       }
     }
   }

@@ -3,6 +3,7 @@
 import fractal { Affine, Part, Picture, Piece, Point, Shape, View }
 import ../model { Matrix }
 import ./reading { finished, kinds, labels }
+import ./sketches { names_in }
 
 const width = 16
 const height = 12
@@ -21,13 +22,8 @@ fn planned(plans: [Plan]) -> Shape {
     plan = plans[at]
     n = plan.matrix.map(entry => F64(entry) / 8.0)
     linear = Affine { xx: n[0], xy: n[1], yx: n[2], yy: n[3] }
-    var followers = List<Text>()
-    for i in 0..plans.size {
-      if i == at or (plan.forbidden >> i) & 1 == 0 { followers.push("{i}") }
-    }
-
     map = linear.moved(plan.fixed_point() - linear.apply(plan.fixed_point()))
-    Part { name: "{at}", map, followed_by: followers }
+    Part { name: "{at}", map, followed_by: names_in(~plan.forbidden | (1 << at), plans.size) }
   }))
 }
 

@@ -1,6 +1,19 @@
-// Helpers that finish and read pictures.
+// Helpers that make and read grids and pictures.
 
-import fractal { Picture, Shape, View }
+import fractal { Picture, Sampler, Shape, View, default_max_steps }
+import random
+
+// Returns a sampler that has taken `count` samples, always from the same random numbers.
+pub fn sampled(
+  shape: Shape,
+  view: View,
+  count: Size = 100_000,
+  max_steps: Size = default_max_steps,
+) -> Sampler {
+  var rng = random.new(1), sampler = Sampler(shape, view, max_steps)
+  sampler.sample(count, () => rng.float())
+  sampler
+}
 
 const most_steps = 10_000_000
 

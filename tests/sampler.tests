@@ -1,13 +1,8 @@
-import fractal { Affine, BadRandomNumber, Grid, Part, Point, Sampler, Shape, View }
+import fractal { Affine, BadRandomNumber, Part, Point, Sampler, Shape, View }
 import random
+import ./reading { sampled }
 import ./shapes { cut_line, fern, gasket, maple, quarters, restricted_square, spiral_parts }
 import ./sketches { Sketches, sketched }
-
-fn sampled(shape: Shape, view: View, count: Size) -> Sampler {
-  var rng = random.new(1), sampler = Sampler(shape, view)
-  sampler.sample(count, () => rng.float())
-  sampler
-}
 
 // Returns the share of the quarters' weight that's in one cell of a grid with 2^depth to a side.
 fn cell_share(followers: [Str; 4], depth: Int, x: Int, y: Int) -> F64 {
@@ -302,9 +297,8 @@ test "two heavy parts that barely shrink can be sampled whole, but not in a zoom
   other_way = Part { name: "c", map: Affine.scaling(0.99999).turned(-40) }
   shape = Shape(spiral_parts(0.99999, bud: 0.01) + [other_way])
 
-  var rng = random.new(1), sampler = Sampler(shape, shape.view(16, 16), max_steps: 20_000)
-  sampler.sample(1000, () => rng.float())
-  expect sampler.grid.recorded == 1000 and sampler.grid.outside == 0
+  grid = sampled(shape, shape.view(16, 16), 1000, max_steps: 20_000).grid
+  expect grid.recorded == 1000 and grid.outside == 0
 
   expect Sampler(shape, View(Point(0, 0), 0.01, 16, 16), max_steps: 20_000) fails problem
     and "{problem}" == "the search needs more than max_steps, which is 20000"
