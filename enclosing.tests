@@ -12,7 +12,7 @@ test "each map takes the circle into itself, in exact arithmetic" (drawing: Draw
   expect_enclosed(drawing.map(drawn => drawn.map()))
 }
 
-test "that holds at any size and distance, and for a map that barely shrinks" {
+test "each map takes the circle into itself at any size and distance, even if it barely shrinks" {
   size = each(0.0, 1e-320, 1e-100, 1.0, 1e200)
   corner = Point(1, -1) * each(0.0, 1e15, 1e250)
   expect_enclosed([
@@ -21,7 +21,7 @@ test "that holds at any size and distance, and for a map that barely shrinks" {
   ])
 }
 
-test "that holds for parts that are single points, whose stretch leaves no margin" (
+test "the circle holds parts that are single points, whose stretch leaves no margin" (
   corners: [(i16, i16); 3],
 ) {
   expect_enclosed(corners.map(((x, y)) => Affine { dx: F64(x) / 7.0, dy: F64(y) / 7.0 }))

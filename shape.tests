@@ -43,7 +43,7 @@ test "at the edge of shrinking, the verdict agrees with exact arithmetic" (
   }
 }
 
-test "other mistakes are refused" {
+test "a shape with no parts, a bad name or follower, or numbers past floats is refused" {
   expect Shape([]) fails :no_parts
   expect Shape([half("a"), half("a")]) fails :repeated_name("a")
   expect Shape([half("a", ["a", "b"])]) fails :unknown_follower("a", "b")

@@ -53,7 +53,7 @@ test "a forbidden copy takes up no room" {
   expect 1.5337 <= two_squares(0.9).bounds.radius <= 1.5645
 }
 
-test "nor does it if its part only just shrinks" {
+test "a forbidden copy takes up no room even if its part only just shrinks" {
   factor = 1.0 - each(1e-3, 1e-6, 1e-9, 1e-12, 1e-14)
   bounds = two_squares(factor).bounds
   expect bounds.radius <= 1.02 * Point(2.0 + factor, 1).length() / 2.0
@@ -84,14 +84,14 @@ test "two squares side by side fill their view" {
   expect 553 <= width_of(shape, shape.view(800, 600)) <= 571
 }
 
-test "they can be drawn even if their pieces' circles are hundreds of times too large" {
+test "two squares can be drawn even if their pieces' circles are hundreds of times too large" {
   shape = two_squares(0.999)
   expect 55 <= width_of(shape, shape.view(80, 60)) <= 58
 }
 
 test "the maple leaf's circle is snug" { expect 3.694 <= maple().bounds.radius <= 3.769 }
 
-test "a circle that was snug already stays as it was" {
+test "a square's circle is its enclosing circle, since none is smaller" {
   shape = square([1.0; 4])
   expect shape.bounds == enclosing(shape)
   expect shape.bounds.radius.is_near(0.70711, 5e-6)

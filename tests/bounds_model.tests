@@ -92,13 +92,13 @@ test "a shape's circle is within 2% of the smallest" (sketches: Sketches) {
   expect_snug(sketched(sketches), depth: 30)
 }
 
-test "both hold for the fern and the maple leaf" {
+test "the fern's and the maple leaf's circles hold them, and are within 2% of the smallest" {
   shape = each(fern(), maple())
   expect_inside(shape)
   expect_snug(shape, depth: 90)
 }
 
-test "it's snug for parts that barely shrink, and turn or overlap" {
+test "a shape's circle is snug for parts that barely shrink, and turn or overlap" {
   set_time_limit(120s)
   slow = Affine.scaling(0.98).turned(each(0.0, 7.0, 90.0, 137.5))
   other = each(Affine.scaling(0.2), Affine.scaling(0.98).turned(-45), Affine { xy: 0.98, yx: -0.3 })

@@ -15,6 +15,11 @@ fn right_of_seam() -> View {
 }
 
 // Stands for a whole grid, so that a test can tell if any count changes.
+//
+// The fingerprints below weren't worked out independently. Each was recorded from this package's
+// own grid, as `sampled` makes it, for a window that mustn't be refused or aimed again because of
+// its edge. A change in how samples are aimed or use their random numbers changes them too. If that
+// change is meant, check the densities and record the values that the failing tests print.
 fn fingerprint(grid: Grid) -> Int {
   var hash = 0
   for count in grid.counts { hash = (hash * 31 + count) % 1_000_000_007 }
@@ -56,7 +61,7 @@ test "a tile that starts on a heavy seam isn't just a line along its edge" {
   expect_picture_or_refusal(square([1, heavy, 1, heavy]), right_of_seam(), 1.0 / (1.0 + heavy))
 }
 
-test "a tile on the heavy side of a seam keeps its grid" {
+test "a tile on the heavy side of a seam isn't refused, and gets its recorded grid" {
   grid = sampled(square([3, 1, 3, 1]), right_of_seam()).grid
   expect grid.counts.sum() == 87_206 and fingerprint(grid) == 505_973_512
 }
@@ -69,14 +74,14 @@ test "a tile that only touches the square's side is empty, and isn't refused" {
   expect sampled(square([3, 1, 3, 1]), view).grid.outside == 100_000
 }
 
-test "a shape that lies along the top edge keeps its grid" {
+test "a shape that lies along the top edge isn't refused, and gets its recorded grid" {
   ends = [Point(0, 0), Point(1, 0)]
   dust = Shape(ends.map(end => Part { name: "{end}", map: Affine.scaling(1.0 / 3.0, toward: end) }))
   grid = sampled(dust, View(Point(0.5, -0.5), 1.0, 64, 64)).grid
   expect grid.counts[..64].sum() == 100_000 and fingerprint(grid) == 310_827_808
 }
 
-test "so does one whose samples pile up on an edge from inside, or lie flat along it" {
+test "a shape that piles up on an edge from inside, or lies flat along it, gets its recorded grid" {
   expect fingerprint(sampled(square([1e6, 1, 1e6, 1]), right_of_seam()).grid) == 850_506_994
   expect fingerprint(sampled(fern(), View(Point(0.5, 1), 1.0, 64, 64)).grid) == 418_665_885
 
@@ -85,12 +90,12 @@ test "so does one whose samples pile up on an edge from inside, or lie flat alon
   expect fingerprint(sampled(square([99, 1, 99, 1]), on_small_seam).grid) == 128_364_364
 }
 
-test "so does a tile beside the square, even if samples are rounded into it" {
+test "a tile beside the square gets its recorded grid, even if samples are rounded into it" {
   beside = View(Point(1.0 + tile / 2.0, 0.25 + tile / 2.0), tile, 64, 64)
   expect fingerprint(sampled(square([1, 9, 1, 9]), beside, max_steps: 1000).grid) == 213_274_327
 }
 
-test "a heavy seam that's a thousandth of a pixel away leaves the tile its picture" {
+test "a heavy seam that's a thousandth of a pixel away doesn't take a tile's samples" {
   grid = sampled(square([3, 1, 3, 1]), left_of_seam().panned(Point(0.001, 0))).grid
   expect grid.outside < 1000
   expect F64(grid.counts.chunks(64).list().sum(row => row[..32].sum())).is_near(75_000, 1500)
@@ -116,24 +121,24 @@ test "a tile on a heavy seam doesn't ask for more steps, even if they run out fi
   expect Sampler(square([3, 1, 3, 1]), tall, max_steps: 100_000) fails :crowded_edge
 }
 
-test "nor does a strip that's too long to split every copy along it" {
+test "a strip on a heavy seam blames the edge, even if it's too long to split every copy along it" {
   span = tile.ldexp(-24)
   strip = View(Point(0.5 - span / 2.0, 0.25 + tile / 2.0), span, 2, 1 << 20)
   expect Sampler(square([3, 1, 3, 1]), strip, max_steps: 1_000_000) fails :crowded_edge
 }
 
-test "nor one so long that next to no samples come near it" {
+test "a strip on a heavy seam blames the edge, even if next to no samples come near it" {
   pixel = F64(1).ldexp(-45)
   strip = View(Point(0.5 + pixel, 0.3), 2.0 * pixel, 2, 1 << 24)
   expect Sampler(square([1, 2, 1, 2]), strip, max_steps: 100_000) fails :crowded_edge
 }
 
-test "a tile beside the square still does, since more would show that it's empty" {
+test "a tile beside the square asks for more steps if they run out, since more would show that it's empty" {
   beside = View(Point(-0.5, 0.5), 1.0, 64, 64)
   expect Sampler(square([3, 1, 3, 1]), beside, max_steps: 1000) fails :too_many_steps(1000)
 }
 
-test "a shape has to reach over a thousandth of the way in before a blank grid is given up" {
+test "a blank grid is only refused once the shape reaches a thousandth of the way in" {
   // The square's light side pokes into this window, and nearly all the weight stays outside.
   shape = square([1e4, 1, 1e4, 1])
   beside = View(Point(1.5, 0.5), 1.0, 1000, 1000)

@@ -114,7 +114,7 @@ test "the fern's stem is one column, however close it's seen" {
   for y in 0..65 { expect name_at(picture, 32, y, 0) == "stem" }
 }
 
-test "so is a slanted stem, or one on a pixel's edge, drawn without its hidden copies" {
+test "a slanted stem, or one on a pixel's edge, is drawn without its hidden copies" {
   stem: List<Text> = each(["left", "stem"], ["stem"])
   picture = finished(fern(), fern().view_of(stem, 64, 64).zoomed(1e50))
   expect 64 <= picture.covered_count() <= 128 and picture.steps < 10_000
@@ -207,7 +207,7 @@ test "if rounding leaves no pieces of half a pixel, every call fails and nothing
   expect kinds(picture) == (9, 0, 0) and not picture.is_finished()
 }
 
-test "a picture that fails that way keeps the pixels that it had decided" {
+test "a picture that fails as too fine keeps the pixels that it had decided" {
   set_time_limit(120s)
   followed_by: List<Text> = ["slow"]
   shape = Shape([

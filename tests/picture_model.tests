@@ -127,7 +127,7 @@ test "each pixel has the first piece with a point there, or an earlier one that 
   expect_as_model(shape, points, center, listable_scale(shape, center, each(16.0, 64.0)))
 }
 
-test "so it does where huge copies meet or overlap" {
+test "each pixel has the first piece with a point there, or an earlier one, where huge copies meet" {
   corners = [Point(0, 0), Point(1, 0), Point(0, 1), Point(1, 1)]
   var parts = List.filled_by(4, i => Part {
     name: "{i}",

@@ -100,13 +100,13 @@ fn turning() -> Shape {
   ])
 }
 
-test "so are the pieces at a zoom that floats can't reach" {
+test "the pieces match exact arithmetic at a zoom that floats can't reach" {
   seen = window(Point(0, 0), 1.0, [1e10, 3e20])
   expect turning().pieces(seen.view, 2.0).size > 5
   expect_as_model(turning(), seen, 2.0)
 }
 
-test "so are those at the end of a dive that centers on a piece and zooms, again and again" {
+test "the pieces match exact arithmetic after centering on a piece and zooming, again and again" {
   shape = turning()
   var rng = random.new(each(0..4)), seen = window(Point(0.5, 0.5), 2.0)
   middle = Point(F64(width), F64(height)) / 2
@@ -127,7 +127,7 @@ test "so are those at the end of a dive that centers on a piece and zooms, again
 
 // Such a window sees several copies that are each too large for floats, so the exact half of the
 // search has to branch.
-test "so are those where large restricted copies meet, in a deep zoom" {
+test "the pieces match exact arithmetic where large restricted copies meet, in a deep zoom" {
   shape = quarters(
     each(
       ["0123", "0123", "0123", "0123"],
@@ -149,13 +149,13 @@ test "where four copies meet, those that may go on toward the corner come in ord
   expect starts == ["0" + "3".repeat(54), "2" + "1".repeat(54), "3" + "0".repeat(54)]
 }
 
-test "so are those in a window that's taller than it's wide" {
+test "the pieces match exact arithmetic in a window that's taller than it's wide" {
   span = F64(1).ldexp(each(-3, -55))
   shape = quarters(["013", "0123", "12", "023"])
   expect_as_model(shape, window(Point(0.5, 0.5), span, rows: 200), 24.0)
 }
 
-test "so are those in a deep zoom into a shape of any size" {
+test "the pieces match exact arithmetic in a deep zoom into a shape of any size" {
   size = F64(1).ldexp(each(-400, 200, 1020))
   shape = Shape(turning().parts.map(part => Part {
     ..part,

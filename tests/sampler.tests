@@ -42,7 +42,7 @@ test "densities follow the weights and restrictions, in the whole shape or a win
   }
 }
 
-test "so do those in a window so wide that samples are only aimed at the whole shape" {
+test "densities follow the weights and restrictions when samples are only aimed at the whole shape" {
   // The restricted parts' points then move only on the way to the whole shape's.
   followers: [Str; 4] = each(["0123", "0123", "0123", "012"], ["123", "023", "013", "012"])
   sampler = sampled(quarters(followers), View(Point(0.5, 0.5), 2.0, 16, 16), 100_000)
@@ -56,7 +56,7 @@ test "so do those in a window so wide that samples are only aimed at the whole s
   }
 }
 
-test "so do those where large copies meet, in a deep zoom" {
+test "densities follow the weights and restrictions where large copies meet, in a deep zoom" {
   // Two of the four copies around the middle may go on toward it, and they're about as heavy.
   followers: [Str; 4] = ["23", "01", "012", "13"]
   view = View(Point(0.5, 0.5), F64(1).ldexp(-55), 8, 8)
