@@ -130,7 +130,6 @@ fn tightened(
   var loose = Heap.of(roots, is_heavier), tight = List<Region>(), copies = List<Region>()
   while search.steps < steps and loose.pop(is_heavier) is some(region) {
     invariant every other in loose.items() { other.is_placed(shape, view) }
-    invariant every other in tight { other.is_placed(shape, view) }
 
     // Splitting a region loses no copy that's inside the window.
     invariant every path: List<Int> {

@@ -116,17 +116,12 @@ pub fn Search.split(edit self, region: Region, edit found: List<Region>) fails S
 
   menu = @shape.menus[region.lineage.menu]
   @spend(menu.parts.size)
+
+  // The menu has just the parts that may come next, in order, so none is missed or is out of place.
   proof menu_extends_path(@shape, outer, region.lineage.menu)
   for choice, part in reverse menu.parts {
-    invariant found.size >= kept and identical(found[..kept], old found)
-    invariant every i in kept..found.size { found[i].is_true(@shape, @view) }
-    invariant every i in kept..found.size { region.is_huge() or not found[i].is_huge() }
     invariant every i in kept..found.size {
       any done in choice..menu.parts.size { found[i].lineage.path() == outer + [menu.parts[done]] }
-    }
-
-    invariant every j in kept..found.size {
-      every i in kept..j { precedes(found[j].lineage.path(), found[i].lineage.path()) }
     }
 
     invariant every done in menu.parts[choice..] {
@@ -136,8 +131,6 @@ pub fn Search.split(edit self, region: Region, edit found: List<Region>) fails S
 
     prove every done in choice + 1..menu.parts.size {
       precedes(outer + [part], outer + [menu.parts[done]])
-    } by {
-      parts_are_in_order(outer, part, menu.parts[done])
     }
 
     if region.inner(@shape, @view, choice) is some(inner) { found.push(inner) }

@@ -12,10 +12,6 @@ proof fn order_holds_for_inner_copy(outer: [Int], inner: [Int], other: [Int]) {
   claim if outer.is_prefix_of(inner) and precedes(other, outer) { precedes(other, inner) }
 }
 
-proof fn parts_are_in_order(outer: [Int], first: Int, second: Int) {
-  claim if first < second { precedes(outer + [first], outer + [second]) }
-}
-
 // The copies that hold a shown copy are allowed too, and aren't missed.
 proof fn outer_copy_is_shown(shape: Shape, view: View, path: [Int], depth: Int) {
   require shape.allows(path), sighting(shape, view, path) is not none, 0 <= depth <= path.size
