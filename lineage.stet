@@ -109,7 +109,6 @@ pub fn Lineage.child(self, shape: Shape, choice: Int) -> Lineage {
     link: longer(@link, part),
     menu: shape.menu_after[part],
     log_share: @log_share + menu.log_chances[choice],
-    // Most have no listing, and this test saves them the call that would copy it.
-    outer_parts: if @outer_parts is some(listed) { some(listed) } else { none },
+    outer_parts: @outer_parts,
   }
 }

@@ -66,6 +66,9 @@ pub fn unit_point(point: Point, unit: Circle) -> Point {
 
 // Whether the circle shares a point with the rectangle from (0, 0) to `corner`, edges included.
 pub fn touches(circle: Circle, corner: Point) -> Bool {
+  // Most circles are centered inside it, and this is a quicker way to accept those.
+  if 0.0 <= circle.center.x <= corner.x and 0.0 <= circle.center.y <= corner.y { return true }
+
   across = gap(circle.center.x, corner.x)
   down = gap(circle.center.y, corner.y)
   across * across + down * down <= rounded_up(circle.radius * circle.radius)
